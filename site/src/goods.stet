@@ -1,0 +1,44 @@
+// Everything that changes hands in the pit: coins, and turnips of three seasons.
+
+pub type Season = spring | autumn | winter
+
+// What someone holds, or a change to it. All the amounts are whole numbers.
+pub data Goods { coins: Int = 0, spring: Int = 0, autumn: Int = 0, winter: Int = 0 }
+
+pub fn Goods.of(season: Season, count: Int) -> Goods {
+  match season {
+    :spring => Goods { spring: count }
+    :autumn => Goods { autumn: count }
+    :winter => Goods { winter: count }
+  }
+}
+
+pub fn Goods.turnips(self, season: Season) -> Int {
+  match season {
+    :spring => @spring
+    :autumn => @autumn
+    :winter => @winter
+  }
+}
+
+pub fn Goods.all_turnips(self) -> Int { @spring + @autumn + @winter }
+
+pub fn Goods.has_no_turnips(self) -> Bool { @spring == 0 and @autumn == 0 and @winter == 0 }
+
+pub fn Goods.plus(self, other: Goods) -> Goods {
+  Goods {
+    coins: @coins + other.coins,
+    spring: @spring + other.spring,
+    autumn: @autumn + other.autumn,
+    winter: @winter + other.winter,
+  }
+}
+
+pub fn Goods.minus(self, other: Goods) -> Goods {
+  Goods {
+    coins: @coins - other.coins,
+    spring: @spring - other.spring,
+    autumn: @autumn - other.autumn,
+    winter: @winter - other.winter,
+  }
+}

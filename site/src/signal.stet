@@ -1,0 +1,44 @@
+// What a trader's hands can say, and the finger code that they say it in.
+import ./goods { Goods, Season }
+
+// Every amount and every price has to fit on one hand.
+pub type Digit = Int where 1 <= it <= 9
+
+pub data Lot { count: Digit, season: Season }
+
+// A price is in coins for each turnip.
+pub type Signal =
+  | buy(lot: Lot, price: Digit)
+  | sell(lot: Lot, price: Digit)
+  | swap(gives: Lot, wants: Lot)
+
+// What the trader gains if the signal is taken up. Whatever they hand over is negative.
+pub fn Signal.gain(self) -> Goods {
+  match self {
+    :buy(lot, price) => Goods { ..lot.goods(), coins: -(lot.count * price) }
+    :sell(lot, price) => Goods { coins: lot.count * price }.minus(lot.goods())
+    :swap(gives, wants) => wants.goods().minus(gives.goods())
+  }
+}
+
+fn Lot.goods(self) -> Goods { Goods.of(@season, @count) }
+
+pub fn Lot.words(self) -> Text { "{@count} {@season.name}" }
+
+pub fn Signal.words(self) -> Text {
+  match self {
+    :buy(lot, price) => "buys {lot.words()} at {price}"
+    :sell(lot, price) => "sells {lot.words()} at {price}"
+    :swap(gives, wants) => "gives {gives.words()} for {wants.words()}"
+  }
+}
+
+// In the finger code, each raised finger is one and the thumb is five.
+pub data Fingers { raised: Int, has_thumb: Bool }
+
+pub fn Fingers.of(number: Digit) -> Fingers {
+  claim 0 <= result.raised <= 4
+  claim result.raised + (if result.has_thumb { 5 } else { 0 }) == number
+
+  Fingers { raised: number % 5, has_thumb: number >= 5 }
+}
