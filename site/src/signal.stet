@@ -21,6 +21,13 @@ pub fn Signal.gain(self) -> Goods {
   }
 }
 
+pub fn Signal.price_of(self, season: Season) -> Digit? {
+  match self {
+    :buy(lot, price) | :sell(lot, price) if lot.season == season => price
+    else => none
+  }
+}
+
 fn Lot.goods(self) -> Goods { Goods.of(@season, @count) }
 
 pub fn Lot.words(self) -> Text { "{@count} {@season.name}" }

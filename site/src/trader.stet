@@ -1,0 +1,45 @@
+// One trader: what they want, what their hands say, and what they've gained.
+import ./goods { Goods }
+import ./opinion { News, Opinion }
+import ./signal { Lot, Signal }
+
+// How many coins a trader will give away on each turnip to get a deal done.
+pub type Keenness = Int where 0 <= it <= 2
+
+// A wish has no price. That's always worked out from the trader's opinion, so it has no other way
+// to change.
+pub type Wish = buy(Lot) | sell(Lot) | swap(gives: Lot, wants: Lot)
+
+// Times are in ticks of the day's clock.
+pub data Call { wish: Wish, raised_at: Int, drops_at: Int }
+
+pub data Trader {
+  opinion: Opinion,
+  keenness: Keenness,
+  call: Call? = none,
+  gains: Goods = Goods {},
+}
+
+// Returns none while their hands are down.
+pub fn Trader.signal(self) -> Signal? {
+  call = try @call
+  match call.wish {
+    :buy(lot) => Signal.buy(lot, min(@opinion.worth(lot.season) + @keenness, 9))
+    :sell(lot) => Signal.sell(lot, max(@opinion.worth(lot.season) - @keenness, 1))
+    :swap(gives, wants) => Signal.swap(gives, wants)
+  }
+}
+
+// A swapper has no price to revise, so they back out if what they offered has become dearer.
+pub fn Trader.after_news(self, news: News) -> Trader {
+  backs_out = @signal() is some(:swap(gives, _)) and gives.season == news.season and news.shift > 0
+  Trader { ..self, opinion: @opinion.after_news(news), call: if backs_out { none } else { @call } }
+}
+
+// The same trader, making the same wish, names the same price until their opinion changes.
+pub proof fn prices_come_from_opinions(earlier: Trader, later: Trader) {
+  require earlier.opinion == later.opinion and earlier.keenness == later.keenness
+  require earlier.call?.wish == later.call?.wish
+
+  claim earlier.signal() == later.signal()
+}
