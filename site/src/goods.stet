@@ -1,6 +1,7 @@
 // Everything that changes hands in the pit: coins, and turnips of three seasons.
 
 pub type Season = spring | autumn | winter
+pub type Good = coins | turnips(Season)
 
 // What someone holds, or a change to it. All the amounts are whole numbers.
 pub data Goods { coins: Int = 0, spring: Int = 0, autumn: Int = 0, winter: Int = 0 }
@@ -18,6 +19,13 @@ pub fn Goods.turnips(self, season: Season) -> Int {
     :spring => @spring
     :autumn => @autumn
     :winter => @winter
+  }
+}
+
+pub fn Goods.amount(self, good: Good) -> Int {
+  match good {
+    :coins => @coins
+    :turnips(season) => @turnips(season)
   }
 }
 

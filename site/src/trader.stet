@@ -30,6 +30,10 @@ pub fn Trader.signal(self) -> Signal? {
   }
 }
 
+pub fn Trader.after_seeing(self, seen: [Signal]) -> Trader {
+  Trader { ..self, opinion: @opinion.after_deal(seen) }
+}
+
 // A swapper has no price to revise, so they back out if what they offered has become dearer.
 pub fn Trader.after_news(self, news: News) -> Trader {
   backs_out = @signal() is some(:swap(gives, _)) and gives.season == news.season and news.shift > 0

@@ -1,0 +1,90 @@
+import ./opinion { Opinion }
+import ./signal { Lot }
+import ./trader { Wish }
+
+const usual = Opinion { spring: 6, autumn: 3, winter: 5 }
+
+fn spring(count: Int) -> Lot { Lot { count, season: :spring } }
+fn autumn(count: Int) -> Lot { Lot { count, season: :autumn } }
+
+// Everyone here bids 7 and asks 5 for spring turnips, and bids 4 and asks 2 for autumn ones.
+fn market_with(wishes: [(Int, Wish)]) -> Market {
+  var market = Market(List.filled(seat_count, Trader { opinion: usual, keenness: 1 }))
+  for (seat, wish) in wishes {
+    market.raise_hands(seat, Call { wish, raised_at: 0, drops_at: 100 + seat })
+  }
+
+  market
+}
+
+fn loop_through(market: Market, seats: [Int]) -> Loop {
+  var links = Loop()
+  for seat in seats {
+    links[seat] = market.signal(seat) else panic("their hands are down")
+  }
+
+  links
+}
+
+test "a chain through a swapper leaves the broker the difference and a bounty" {
+  var market =
+    market_with([(0, :sell(autumn(4))), (3, :swap(spring(3), autumn(4))), (6, :buy(spring(3)))])
+  market.close(loop_through(market, [0, 3, 6]))
+  expect market.broker == Goods { coins: 20 + 21 - 8 + 3 }
+  expect market.traders[0].gains == Goods { coins: 8, autumn: -4 }
+  expect market.traders[3].gains == Goods { spring: -3, autumn: 4 }
+  expect market.traders[6].gains == Goods { coins: -21, spring: 3 }
+}
+
+test "unmatched turnips stay with the broker, earn no bounty, and can be sold later" {
+  var market = market_with([(0, :sell(spring(5))), (3, :buy(spring(3))), (6, :buy(spring(2)))])
+  market.close(loop_through(market, [0, 3]))
+  expect market.broker == Goods { coins: 20 - 25 + 21, spring: 2 }
+  market.close(loop_through(market, [6]))
+  expect market.broker == Goods { coins: 16 + 14 }
+}
+
+test "turnips of different seasons don't cancel out" {
+  var market = market_with([(0, :sell(autumn(3))), (3, :buy(spring(3)))])
+  links = loop_through(market, [0, 3])
+  expect deal.bounty(links) == 0
+  expect market.close(links) fails Refusal.short_of_turnips(:spring, 3)
+}
+
+test "the broker can spend their last coin, but no more" {
+  var market = market_with([(0, :sell(spring(5))), (3, :sell(spring(4)))])
+  expect market.close(loop_through(market, [0])) fails Refusal.short_of_coins(5)
+  market.close(loop_through(market, [3]))
+  expect market.broker == Goods { spring: 4 }
+}
+
+test "nobody trades if one pair of hands has dropped" {
+  var market = market_with([(0, :sell(spring(3))), (3, :buy(spring(3)))])
+  links = loop_through(market, [3, 0])
+  market.drop_tired_hands(99)
+  expect market.refusal(links) is none
+  market.drop_tired_hands(100)
+  expect market.close(links) fails Refusal.changed(0)
+  expect market.signal(3) == Signal.buy(spring(3), 7)
+}
+
+test "nobody trades if news has changed one price" {
+  var market = market_with([(0, :sell(spring(3))), (3, :buy(spring(3)))])
+  links = loop_through(market, [0, 3])
+  market.tell(3, :radishes)
+  expect market.close(links) fails Refusal.changed(3)
+}
+
+test "a loop can't be closed twice, or be empty" {
+  var market = market_with([(0, :sell(spring(3))), (3, :buy(spring(3)))])
+  links = loop_through(market, [0, 3])
+  market.close(links)
+  expect market.close(links) fails Refusal.changed(0)
+  expect market.close(Loop()) fails Refusal.nobody
+}
+
+test "a deal is seen from the next seat on each side, and no further" {
+  var market = market_with([(0, :sell(spring(2)))])
+  market.close(loop_through(market, [0]))
+  expect market.traders.map(it => Int(it.opinion.spring)) == [5, 5, 6, 6, 6, 6, 6, 6, 6, 5]
+}
