@@ -8,7 +8,12 @@ import ./trader { Call, Trader }
 
 pub const opening_purse = 20
 
-pub type Refusal = nobody | changed(Seat) | short_of_turnips(Season, Int) | short_of_coins(Int)
+pub type Refusal =
+  | too_late
+  | nobody
+  | changed(Seat)
+  | short_of_turnips(Season, Int)
+  | short_of_coins(Int)
 
 pub type Market {
   pub readonly traders: List<Trader>,

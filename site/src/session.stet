@@ -1,0 +1,73 @@
+// One day's trading, from the opening to the bell.
+import random { Rng }
+import ./crowd { Crowd }
+import ./day { Day, ticks_a_second }
+import ./deal { Loop, Seat }
+import ./lesson
+import ./market { Market, Refusal, has_same_goods }
+import ./newsboy { Round }
+
+pub data Deal { links: Loop, closed_at: Int }
+
+pub type Session {
+  pub readonly today: Day,
+  pub readonly pit: Market,
+  pub readonly now: Int = 0,
+  // The latest bulletin, which stays here after the newsboy has gone.
+  pub readonly round: Round? = none,
+  pub readonly deals: List<Deal> = [],
+  crowd: Crowd,
+  rng: Rng,
+}
+
+pub fn Session.new(today: Day, seed: Int) -> Session {
+  var rng = random.new(seed)
+  var traders = crowd.gather(edit rng)
+  lesson.prepare(today, edit traders)
+  Session { today, pit: Market(traders), crowd: Crowd(today, rng.below(1_000_000_000)), rng }
+}
+
+pub fn Session.is_over(self) -> Bool { @now >= @today.ticks() }
+
+pub fn Session.is_in_lesson(self) -> Bool {
+  @deals.is_empty() and not lesson.steps(@today).is_empty()
+}
+
+pub fn Session.seconds_left(self) -> Int { (@today.ticks() - @now).ceil_div(ticks_a_second) }
+
+pub fn Session.tick(edit self) {
+  // Time moves no goods, and changes no mind but that of the trader whom the newsboy has just
+  // reached.
+  claim has_same_goods(old @pit, @pit)
+  claim every seat: Seat {
+    (was, trader) = ((old @pit).traders[seat], @pit.traders[seat])
+    trader.keenness == was.keenness
+      and (trader.opinion == was.opinion
+        or (@round is some(round)
+          and round.reaches(seat) == @now
+          and trader.opinion == was.opinion.after_news(round.news)))
+  }
+
+  if @is_over() or @is_in_lesson() { return }
+  @now += 1
+  if newsboy.is_due(@today, @now) {
+    @round = newsboy.set_out(@today, @pit.traders, @now, edit @rng)
+  }
+
+  if @round is some(round) and round.listener(@now) is some(seat) { @pit.tell(seat, round.news) }
+
+  // Hands go up before others drop, so that nobody goes straight from one wish to another.
+  if @crowd.next_call(@pit, @now) is some((seat, call)) { @pit.raise_hands(seat, call) }
+  @pit.drop_tired_hands(@now)
+}
+
+// Returns why the loop couldn't be closed, or none if it was.
+pub fn Session.close(edit self, links: Loop) -> Refusal? {
+  claim if result is not none { identical(self, old self) }
+  claim (result is none) == (not (old self).is_over() and market.can_close(old @pit, links))
+
+  if @is_over() { return :too_late }
+  @pit.close(links) catch reason { return reason }
+  @deals.push(Deal { links, closed_at: @now })
+  none
+}
