@@ -7,10 +7,10 @@ pub const ticks_a_second = 10
 // that they keep them there. `goal` is the profit that earns a second star.
 pub table Day | title: Str | seconds: Int | crowding: Int | patience: Int | largest_lot: Int
     | bulletins: Int | goal: Int {
-  monday    | "Monday"    | 75  | 6 | 22 | 4 | 1 | 50
-  tuesday   | "Tuesday"   | 90  | 7 | 22 | 4 | 1 | 80
-  wednesday | "Wednesday" | 100 | 7 | 20 | 5 | 3 | 100
-  thursday  | "Thursday"  | 110 | 8 | 20 | 6 | 2 | 130
+  monday    | "Monday"    | 75  | 6 | 22 | 4 | 1 | 80
+  tuesday   | "Tuesday"   | 90  | 7 | 22 | 4 | 1 | 100
+  wednesday | "Wednesday" | 100 | 7 | 20 | 5 | 3 | 120
+  thursday  | "Thursday"  | 110 | 8 | 20 | 6 | 2 | 140
   friday    | "Friday"    | 120 | 9 | 16 | 8 | 5 | 180
 }
 

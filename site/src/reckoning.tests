@@ -1,0 +1,57 @@
+import ./deal { Loop, seat_count }
+import ./session { Session }
+
+test "profit is what the purse gained, less the carter's charge" {
+  expect profit(Goods { coins: 50, spring: 2, winter: 3 }) == 25
+  expect profit(Goods { coins: 0, autumn: 4 }) == -24
+}
+
+test "each star takes its target exactly" {
+  earned = [39, 40, 79, 80, 119, 120].map(gain => Int(stars(:monday, Goods { coins: 20 + gain })))
+  expect earned == [0, 1, 1, 2, 2, 3]
+}
+
+test "one leftover turnip costs all but one star" {
+  expect stars(:monday, Goods { coins: 500, autumn: 1 }) == 1
+}
+
+// Tries every loop of up to four traders whose wishes cancel out.
+fn best_loop(session: Session) -> Loop {
+  var best = Loop(), loops: List<Loop> = [Loop()]
+  for seat in 0..seat_count {
+    signal = session.pit.signal(seat) else continue
+    for shorter in loops.filter(it => it.size < 4) {
+      var links = copy shorter
+      links[seat] = signal
+      proceeds = deal.proceeds(links)
+      if proceeds.has_no_turnips() and proceeds.coins > deal.proceeds(best).coins { best = links }
+      loops.push(links)
+    }
+  }
+
+  best
+}
+
+// Plays a whole day, looking for a loop once in so many seconds.
+fn play(today: Day, seed: Int, seconds_a_look: Int) -> Goods {
+  var session = Session(today, seed)
+  while not session.is_over() {
+    if session.now % (seconds_a_look * day.ticks_a_second) == 0 {
+      _ = session.close(best_loop(session))
+    }
+
+    session.tick()
+  }
+
+  session.pit.broker
+}
+
+test "a player who finds a loop every four seconds earns three stars, on every day" {
+  set_time_limit(120s)
+  today = each(Day.monday, Day.tuesday, Day.wednesday, Day.thursday, Day.friday)
+  expect stars(today, play(today, each(0..3), 4)) == 3
+}
+
+test "a player who looks up every thirty seconds doesn't" {
+  expect stars(:friday, play(:friday, each(0..3), 30)) < 2
+}
