@@ -40,6 +40,16 @@ pub fn Signal.words(self) -> Text {
   }
 }
 
+// The left hand has the turnips on offer, or those that a buyer wants. The right has the price,
+// which has no season, or the turnips that a swapper wants.
+pub fn Signal.hand(self, is_left: Bool) -> (Digit, Season?) {
+  match self {
+    :buy(lot, _) | :sell(lot, _) | :swap(lot, _) if is_left => (lot.count, lot.season)
+    :buy(_, price) | :sell(_, price) => (price, none)
+    :swap(_, wants) => (wants.count, wants.season)
+  }
+}
+
 // In the finger code, each raised finger is one and the thumb is five.
 pub data Fingers { raised: Int, has_thumb: Bool }
 

@@ -1,0 +1,13 @@
+.hand { fill: var(--price); stroke: var(--ink); stroke-width: 2.5; stroke-linejoin: round; }
+[data-glove="spring"] { fill: var(--spring); }
+[data-glove="autumn"] { fill: var(--autumn); }
+[data-glove="winter"] { fill: var(--winter); }
+.cuff { fill: var(--paper); }
+.emblem { fill: none; stroke-width: 2.2; stroke-linecap: round; }
+
+text {
+  fill: var(--ink);
+  stroke: none;
+  font: 800 28px var(--font-sans);
+  text-anchor: middle;
+}

@@ -1,0 +1,34 @@
+// A picture of the pit in the middle of a deal, for the front page.
+import ./cast
+import ./deal { Seat, seat_count }
+import ./figure { Figure }
+import ./floor { Floor, Turnip }
+import ./signal { Lot, Signal }
+import ./stage { Stage }
+
+table pose(seat: Seat) -> Signal? {
+  0    => Signal.swap(Lot { count: 3, season: :spring }, Lot { count: 4, season: :autumn })
+  1    => Signal.buy(Lot { count: 7, season: :winter }, 5)
+  3    => Signal.buy(Lot { count: 3, season: :spring }, 7)
+  5    => Signal.sell(Lot { count: 2, season: :winter }, 4)
+  6    => Signal.buy(Lot { count: 1, season: :autumn }, 6)
+  8    => Signal.sell(Lot { count: 4, season: :autumn }, 3)
+  else => none
+}
+
+pub view Poster(stage: Stage) {
+  <svg
+    class="poster"
+    viewBox={stage.view_box()}
+    role="img"
+    aria-label="Ten traders round a pit, signaling with their fingers"
+  >
+    <Floor stage={stage}/>
+    <g transform="translate(0 20) scale(2)"><Turnip/></g>
+    for seat in 0..seat_count {
+      <g transform="translate({stage.seat(seat).svg()})">
+        <Figure regular={cast.at(seat)} signal={pose(seat)}/>
+      </g>
+    }
+  </svg>
+}

@@ -1,0 +1,38 @@
+// Where things stand in the drawing of the pit. Its middle is at (0, 0).
+import ./deal { Seat, seat_count }
+
+pub data Point { x: F64, y: F64 }
+
+pub fn Point.scaled(self, factor: F64) -> Point { Point { x: @x * factor, y: @y * factor } }
+
+pub fn Point.toward(self, other: Point, share: F64) -> Point {
+  Point { x: @x + (other.x - @x) * share, y: @y + (other.y - @y) * share }
+}
+
+pub fn Point.svg(self) -> Text { "{@x.to_fixed(0)} {@y.to_fixed(0)}" }
+
+// The pit is wide on a desk, and tall on a phone.
+pub table Stage | width: F64 | height: F64 {
+  wide          | 1160.0     | 840.0
+  tall          | 740.0      | 1080.0
+}
+
+pub fn Stage.view_box(self) -> Text { "{-@width / 2.0} {-@height / 2.0} {@width} {@height}" }
+
+// The first three seats, clockwise from the top. The other seven mirror them.
+table quarter(stage: Stage) -> List<Point> {
+  :wide => [Point { x: 125.0, y: -305.0 }, Point { x: 365.0, y: -215.0 }, Point { x: 455.0, y: 0.0 }]
+  :tall => [Point { x: 120.0, y: -425.0 }, Point { x: 245.0, y: -215.0 }, Point { x: 255.0, y: 0.0 }]
+}
+
+pub fn Stage.seat(self, seat: Seat) -> Point {
+  at = seat % 5
+  point = quarter(self)[min(at, 4 - at)]
+  on_right = Point { ..point, y: if at > 2 { -point.y } else { point.y } }
+  if seat < 5 { on_right } else { on_right.scaled(-1.0) }
+}
+
+// The outline of a step, as a share of the way out to the traders.
+pub fn Stage.outline(self, share: F64) -> Text {
+  List.filled_by(seat_count, seat => @seat(seat).scaled(share).svg()).join(" ")
+}
