@@ -1,8 +1,13 @@
-import ./poster { Poster }
+// Fingers in the Pit: a game of matching traders in a turnip market.
+import ./front { Front }
+import ./game
+import ./trading { Trading }
 
 view Page() {
   <main>
-    <h1>"Fingers in the Pit"</h1>
-    <Poster stage={:wide}/>
+    match game.phase {
+      :front => <Front/>
+      :trading => <Trading/>
+    }
   </main>
 }

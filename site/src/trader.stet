@@ -13,6 +13,9 @@ pub type Wish = buy(Lot) | sell(Lot) | swap(gives: Lot, wants: Lot)
 // Times are in ticks of the day's clock.
 pub data Call { wish: Wish, raised_at: Int, drops_at: Int }
 
+// The share of its time that the call has left.
+pub fn Call.patience(self, now: Int) -> F64 { F64(@drops_at - now) / F64(@drops_at - @raised_at) }
+
 pub data Trader {
   opinion: Opinion,
   keenness: Keenness,

@@ -1,0 +1,37 @@
+.bar {
+  grid-area: bar;
+  display: flex;
+  align-items: center;
+  gap: 2.2rem;
+  padding: 0.45rem 1.25rem;
+  background: #1d1117;
+}
+
+h1 { color: var(--gold); font-size: 1.5rem; }
+dl { display: flex; flex: 1; gap: 2.2rem; min-width: 0; margin: 0; }
+dt { color: #c9b297; font-size: 0.68rem; letter-spacing: 0.12em; text-transform: uppercase; white-space: nowrap; }
+
+dd {
+  display: flex;
+  gap: 0.6em;
+  margin: 0;
+  font: 700 1.45rem/1.2 var(--font-heading);
+  font-variant-numeric: tabular-nums;
+  white-space: nowrap;
+}
+
+.closing dd { color: #ff8a75; animation: pulse 0.5s infinite alternate; }
+.laden dt { color: var(--autumn); }
+.heap svg { display: inline; height: 1em; margin-right: 0.15em; vertical-align: -0.12em; }
+.season { font: 0.8rem var(--font-sans); }
+.buttons { display: flex; gap: 0.25rem; }
+
+@keyframes pulse { to { opacity: 0.55; } }
+
+@media (max-width: 60rem) {
+  .bar, dl { gap: 0.9rem; }
+  .bar { padding-inline: 0.7rem 0.3rem; }
+  dd { gap: 0.3em; font-size: 1.1rem; }
+  dt { font-size: 0.6rem; }
+  h1, .season { position: absolute; width: 1px; height: 1px; overflow: hidden; clip-path: inset(50%); }
+}

@@ -1,0 +1,38 @@
+// The figures along the top of the trading screen.
+import ./floor { Turnip }
+import ./game
+import ./goods { Season }
+import ./words
+
+pub view Bar(children: view()) {
+  live broker = game.current.pit.broker
+  live seconds = game.current.seconds_left()
+
+  <header class="bar">
+    <h1>{game.current.today.title}</h1>
+    <dl>
+      <div class.closing={@seconds <= 15}>
+        <dt>"Bell in"</dt><dd id="clock">{words.clock(@seconds)}</dd>
+      </div>
+      <div><dt>"Purse"</dt><dd id="purse">"{@broker.coins}"</dd></div>
+      <div class.laden={not @broker.has_no_turnips()}>
+        <dt>"Barrow"</dt>
+        <dd id="barrow">
+          if @broker.has_no_turnips() { "empty" }
+          for season in Season.all if @broker.turnips(season) > 0 {
+            <Heap season={season} count={@broker.turnips(season)}/>
+          }
+        </dd>
+      </div>
+    </dl>
+    <div class="buttons">children()</div>
+  </header>
+}
+
+view Heap(season: Season, count: Int) {
+  <span class="heap">
+    <svg viewBox="-24 -48 48 78" aria-hidden="true"><Turnip season={season}/></svg>
+    "{count}"
+    <span class="season">" {season.name}"</span>
+  </span>
+}

@@ -1,0 +1,52 @@
+import test_tabs { BrowserTab, css, wait }
+import ./helpers { label, start, text }
+
+with test_tabs
+
+// Reads a hand as a player would, by its fingers and its glove.
+fn read_hand(tab: BrowserTab, arm: Str) -> (Int, Text) {
+  number = tab.count(css("{arm} .finger.up")) + 5 * tab.count(css("{arm} .thumb.up"))
+  (number, tab.attribute(css("{arm} .hand"), "data-glove") else "")
+}
+
+fn read_trader(tab: BrowserTab, seat: Int) -> Text {
+  shout = text(tab, "#seat-{seat} .verb")
+  if shout == "" { return "is resting" }
+  (count, season) = read_hand(tab, "#seat-{seat} .arm.left")
+  (number, glove) = read_hand(tab, "#seat-{seat} .arm:not(.left)")
+  board = text(tab, "#seat-{seat} .what")
+  if shout == "SWAP" {
+    expect board == "gives {season} for {glove}"
+    return "gives {count} {season} for {number} {glove}"
+  }
+
+  expect glove == "price" and board == season
+  "{shout.lower_ascii()}s {count} {season} at {number}"
+}
+
+test "Tuesday opens with a seller, a swapper and a buyer, whose numbers are written out" {
+  tab = start("Tuesday")
+  expect read_trader(tab, 8) == "sells 4 autumn at 3"
+  expect read_trader(tab, 0) == "gives 3 spring for 4 autumn"
+  expect read_trader(tab, 3) == "buys 3 spring at 7"
+  expect read_trader(tab, 5) == "is resting"
+  expect text(tab, "#seat-8 .hand text") == "4 | 3"
+}
+
+test "on a loud day the fingers alone say what each trader wants" {
+  tab = start("Friday")
+  for _ in 0..4 {
+    wait(13s)
+    expect tab.count(css(".hand")) >= 8 and tab.count(css(".hand text")) == 0
+    for seat in 0..10 {
+      expect label(tab, seat) == "{text(tab, "#seat-{seat} .name")} {read_trader(tab, seat)}"
+    }
+  }
+}
+
+test "the clock counts down to the bell" {
+  tab = start("Wednesday")
+  expect text(tab, ".bar dd") == "1:40 | 20 | empty"
+  wait(41s)
+  expect text(tab, "#clock") == "0:59"
+}

@@ -1,0 +1,11 @@
+// The screen on which a day is played.
+import ./bar { Bar }
+import ./game
+import ./pit { Pit }
+
+pub view Trading() {
+  <div class="trading">
+    <Bar><button on.click={game.leave()}>"Leave the pit"</button></Bar>
+    <div class="hall"><Pit/></div>
+  </div>
+}
