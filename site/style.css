@@ -24,6 +24,7 @@
 }
 
 body { background: var(--hall); color: var(--paper); }
+h1, h2, h3, p { margin: 0; }
 
 @media (prefers-reduced-motion: reduce) {
   *, *::before, *::after { animation: none !important; transition: none !important; }

@@ -1,18 +1,70 @@
 // The state of play: which day is being traded, and how far it has got.
 import ./day { Day, ticks_a_second }
+import ./deal { Loop, Seat }
 import ./session { Session }
+import ./words
 
 pub type Phase = front | trading
 
 pub var phase = Phase.front
 pub var current = Session(:monday, 0)
 
+// The loop that's being drawn. Nothing is traded until it's closed.
+pub var links = Loop()
+
+// What came of the last try at closing a loop, until the loop is next changed.
+pub var notice = ""
+
+pub live refusal = @current.pit.refusal(@links)
+pub live proceeds = deal.proceeds(@links)
+
 pub fn begin(today: Day) {
   @current = Session(today, Random.below(1_000_000_000))
   @phase = :trading
+  drop_rope()
 }
 
 pub fn leave() { @phase = :front }
+
+pub fn rope_in(seat: Seat) {
+  if @phase != :trading or @links.has(seat) { return }
+  @links[seat] = @current.pit.signal(seat) else return
+  @notice = ""
+}
+
+pub fn let_go(seat: Seat) {
+  @links.retain((other, _) => other != seat)
+  @notice = ""
+}
+
+pub fn toggle(seat: Seat) {
+  if @links.has(seat) { let_go(seat) } else { rope_in(seat) }
+}
+
+pub fn drop_rope() {
+  @links = Loop()
+  @notice = ""
+}
+
+// The trader is in the loop, but is no longer making the signal that they were roped in on.
+pub fn is_stale(seat: Seat) -> Bool {
+  @links.get(seat) is some(signal) and @current.pit.signal(seat) != signal
+}
+
+pub fn shake() {
+  if @phase != :trading or @links.is_empty() { return }
+  gained = copy @proceeds
+  reason = @current.close(@links) else {
+    drop_rope()
+    @notice = words.done(gained)
+    return
+  }
+
+  // A loop that's only short of something can be mended. One that has lost a trader is dropped
+  // whole, so that a second press can't close what's left of it.
+  if reason is :changed(_) { drop_rope() }
+  @notice = "No deal. {words.refusal(reason, @current.pit)}"
+}
 
 task keep_time {
   run while @phase == :trading

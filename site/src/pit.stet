@@ -4,14 +4,18 @@ import ./deal { Seat, seat_count }
 import ./figure { Figure }
 import ./floor { Floor }
 import ./game
+import ./handshake { Handshake }
+import ./rope { Lasso, Rope }
 import ./screen
 
 pub view Pit() {
   <div class="pit" style.--shape={screen.shape.width / screen.shape.height}>
     <svg viewBox={screen.shape.view_box()} role="group" aria-label="The pit">
       <Floor stage={screen.shape}/>
+      <Rope stage={screen.shape} seats={game.links.keys()}/>
       for seat in 0..seat_count { <Place seat={seat}/> }
     </svg>
+    if not game.links.is_empty() { <Handshake/> }
   </div>
 }
 
@@ -23,9 +27,14 @@ view Place(seat: Seat) {
     class="place"
     id="seat-{seat}"
     transform="translate({screen.shape.seat(seat).svg()})"
-    role="img"
+    role="checkbox"
+    aria-checked={game.links.has(seat)}
+    tabindex="0"
+    on.click={game.toggle(seat)}
     aria-label="{cast.name(seat)} {@signal?.words() else "is resting"}"
   >
+    <rect class="reach" x="-108" y="-92" width="216" height="200" rx="24"/>
+    if game.links.has(seat) { <Lasso is_broken={game.is_stale(seat)}/> }
     <Figure
       regular={cast.at(seat)}
       signal={@signal}

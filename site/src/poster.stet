@@ -3,8 +3,11 @@ import ./cast
 import ./deal { Seat, seat_count }
 import ./figure { Figure }
 import ./floor { Floor, Turnip }
+import ./rope { Lasso, Rope }
 import ./signal { Lot, Signal }
 import ./stage { Stage }
+
+const roped: List<Seat> = [8, 0, 3]
 
 table pose(seat: Seat) -> Signal? {
   0    => Signal.swap(Lot { count: 3, season: :spring }, Lot { count: 4, season: :autumn })
@@ -25,8 +28,10 @@ pub view Poster(stage: Stage) {
   >
     <Floor stage={stage}/>
     <g transform="translate(0 20) scale(2)"><Turnip/></g>
+    <Rope stage={stage} seats={roped}/>
     for seat in 0..seat_count {
       <g transform="translate({stage.seat(seat).svg()})">
+        if roped.has(seat) { <Lasso/> }
         <Figure regular={cast.at(seat)} signal={pose(seat)}/>
       </g>
     }

@@ -6,6 +6,16 @@
 
 .hall { grid-area: hall; container-type: size; display: grid; place-items: center; }
 
+aside {
+  grid-area: side;
+  display: flex;
+  flex-direction: column;
+  gap: 0.9rem;
+  padding: 1rem 1rem 1rem 0.25rem;
+  overflow-y: auto;
+}
+
 @media (orientation: portrait) {
   .trading { grid-template: "bar" auto "hall" minmax(0, 1fr) "side" 8.5rem / minmax(0, 1fr); }
+  aside { gap: 0.35rem; padding: 0 0.5rem 0.5rem; }
 }

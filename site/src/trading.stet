@@ -2,10 +2,12 @@
 import ./bar { Bar }
 import ./game
 import ./pit { Pit }
+import ./ticket { Ticket }
 
 pub view Trading() {
   <div class="trading">
     <Bar><button on.click={game.leave()}>"Leave the pit"</button></Bar>
     <div class="hall"><Pit/></div>
+    <aside><Ticket/></aside>
   </div>
 }

@@ -1,10 +1,52 @@
 // Puts the game's numbers and events into words.
+import ./cast
+import ./goods { Goods, Season }
+import ./market { Market, Refusal }
 
 pub fn clock(seconds: Int) -> Text { "{seconds / 60}:{(seconds % 60).zero_pad(2)}" }
 
 pub fn signed(number: Int) -> Text {
   if number < 0 { "−{-number}" } else if number > 0 { "+{number}" } else { "0" }
 }
+
+// Lists the turnips that there are more than none of, as in "2 spring and 1 winter".
+pub fn turnips(held: Goods) -> Text {
+  Season.all
+    .filter(season => held.turnips(season) > 0)
+    .map(season => "{held.turnips(season)} {season.name}")
+    .join(" and ")
+}
+
+pub fn refusal(reason: Refusal, pit: Market) -> Text {
+  match reason {
+    :too_late => "The bell has rung."
+    :nobody => "Nobody is in the loop."
+    :changed(seat) if pit.signal(seat) is none => "{cast.name(seat)}’s hands have dropped."
+    :changed(seat) => "{cast.name(seat)}’s signal has changed."
+    :short_of_turnips(season, count) => "You’re {count} {season.name} short."
+    :short_of_coins(count) => "You’re {count.with_noun("coin", "coins")} short."
+  }
+}
+
+// Says what a loop would do to the barrow.
+pub fn barrow_change(proceeds: Goods) -> Text {
+  match (turnips(proceeds), turnips(Goods {}.minus(proceeds))) {
+    ("", "") => "Everything cancels out."
+    (added, "") => "You’d be left with {added}."
+    ("", removed) => "You’d be rid of {removed}."
+    (added, removed) => "You’d be rid of {removed}, but left with {added}."
+  }
+}
+
+pub fn done(proceeds: Goods) -> Text {
+  coins = proceeds.coins.abs().with_noun("coin", "coins")
+  money = if proceeds.coins < 0 { "You paid {coins}." } else { "You kept {coins}." }
+  added = turnips(proceeds)
+  if added == "" { "Deal! {money}" } else { "Deal! {money} Your barrow took {added}." }
+}
+
+expect barrow_change(Goods { spring: 2, autumn: -1, winter: 3 })
+  == "You’d be rid of 1 autumn, but left with 2 spring and 3 winter."
 
 expect clock(65) == "1:05"
 expect [signed(-3), signed(0), signed(4)] == ["−3", "0", "+4"]

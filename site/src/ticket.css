@@ -1,0 +1,30 @@
+.ticket {
+  display: flex;
+  flex: 1 0 auto;
+  flex-direction: column;
+  gap: 0.5rem;
+  padding: 0.8rem 1rem;
+  border-radius: 4px;
+  background: var(--paper);
+  color: var(--ink);
+}
+
+header { display: flex; align-items: baseline; justify-content: space-between; font-size: 0.85rem; }
+h2 { color: var(--faded); font: 700 0.72rem/1.8 var(--font-sans); letter-spacing: 0.14em; text-transform: uppercase; }
+ul { margin: 0; padding: 0; font-size: 0.9rem; list-style: none; }
+li { display: flex; justify-content: space-between; gap: 0.5em; margin: 0; padding: 0.15rem 0; }
+.stale { color: #b3261e; text-decoration: line-through; }
+.bounty { color: #1a6640; }
+.total { margin-top: 0.2rem; border-top: 2px solid var(--ink); font-weight: 700; }
+p { font: 1.1rem/1.35 var(--font-heading); }
+
+/* A phone has room for the verdict and a run of the signals. The sum is on the handshake. */
+@media (orientation: portrait) {
+  .ticket { position: relative; gap: 0.15rem; padding: 0.4rem 0.7rem; }
+  header { position: absolute; inset: 0.4rem 0.7rem auto auto; }
+  header:has(button) ~ p { padding-right: 6rem; }
+  h2, b, .total, .bounty { display: none; }
+  ul { display: flex; flex-wrap: wrap; gap: 0 0.9em; order: 1; font-size: 0.78rem; }
+  li { padding: 0; }
+  p { font-size: 0.95rem; line-height: 1.25; }
+}

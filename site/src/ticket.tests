@@ -1,0 +1,77 @@
+import test_tabs { css, wait }
+import ./helpers { label, pick, roped, start, text, wait_for_trader }
+
+with test_tabs
+
+test "the ticket adds up a chain, and shaking on it pays the difference" {
+  tab = start("Tuesday")
+  pick(tab, [8, 0, 3])
+  expect tab.texts(css(".ticket li")) == [
+    "Ida sells 4 autumn at 3 −12",
+    "Agnes gives 3 spring for 4 autumn 0",
+    "Dudley buys 3 spring at 7 +21",
+    "Bounty for 3 traders +3",
+    "The difference +12",
+  ]
+  expect text(tab, "#verdict") == "Everything cancels out."
+  expect text(tab, ".handshake[data-outlook=clean] strong") == "+12"
+  expect text(tab, "#purse") == "20"
+
+  tab.click("Shake on it")
+  expect text(tab, "#purse, #barrow") == "32 | empty"
+  expect text(tab, "#verdict") == "Deal! You kept 12 coins."
+  expect roped(tab).is_empty() and tab.count(css(".hand")) == 0
+}
+
+test "turnips that nobody takes go in the barrow, and can be sold from it" {
+  tab = start("Tuesday")
+  pick(tab, [8, 0])
+  expect text(tab, "#verdict") == "You’d be left with 3 spring."
+  expect text(tab, ".handshake[data-outlook=leftovers] strong") == "−12"
+  tab.click("Shake on it")
+  expect text(tab, "#purse, #barrow") == "8 | 3 spring"
+  expect text(tab, "#verdict") == "Deal! You paid 12 coins. Your barrow took 3 spring."
+
+  pick(tab, [3])
+  expect text(tab, "#verdict") == "You’d be rid of 3 spring."
+  tab.click("Shake on it")
+  expect text(tab, "#purse, #barrow") == "29 | empty"
+}
+
+test "a loop that's short of turnips is refused, and can then be mended" {
+  tab = start("Monday")
+  pick(tab, [1])
+  expect text(tab, ".handshake[data-outlook=refused] > *") == "3 | spring short"
+  tab.click("Shake on it")
+  expect text(tab, "#verdict") == "No deal. You’re 3 spring short."
+  expect text(tab, "#purse") == "20" and label(tab, 1) == "Basil buys 3 spring at 7"
+
+  pick(tab, [8])
+  tab.click("Shake on it")
+  expect text(tab, "#purse") == "27"
+}
+
+test "a second tap lets a trader go, and a resting one can't be roped in" {
+  tab = start("Tuesday")
+  pick(tab, [8, 5, 0, 3, 0])
+  expect roped(tab) == [3, 8]
+  tab.click("Drop the rope")
+  expect roped(tab).is_empty() and not tab.is_visible("Shake on it")
+}
+
+test "when one pair of hands drops, the whole deal is off" {
+  tab = start("Wednesday")
+  seller = wait_for_trader(tab, "sells")
+  pick(tab, [seller])
+  while not label(tab, seller).contains("resting") { wait(100ms) }
+  name = text(tab, "#seat-{seller} .name")
+  expect text(tab, "#verdict") == "{name}’s hands have dropped."
+
+  buyer = wait_for_trader(tab, "buys")
+  pick(tab, [buyer])
+  expect tab.count(css(".lasso.broken")) == 1 and tab.count(css("li.stale")) == 1
+  tab.click("Shake on it")
+  expect text(tab, "#verdict") == "No deal. {name}’s hands have dropped."
+  expect text(tab, "#purse, #barrow") == "20 | empty"
+  expect roped(tab).is_empty() and label(tab, buyer).contains("buys")
+}
