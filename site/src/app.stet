@@ -1,10 +1,11 @@
 // Fingers in the Pit: a game of matching traders in a turnip market.
 import ./front { Front }
 import ./game
+import ./keys
 import ./trading { Trading }
 
 view Page() {
-  <main>
+  <main on.keydown={keys.press(event)}>
     match game.phase {
       :front => <Front/>
       :trading => <Trading/>

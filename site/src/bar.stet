@@ -2,6 +2,7 @@
 import ./floor { Turnip }
 import ./game
 import ./goods { Season }
+import ./keys
 import ./words
 
 pub view Bar(children: view()) {
@@ -25,7 +26,7 @@ pub view Bar(children: view()) {
         </dd>
       </div>
     </dl>
-    <div class="buttons">children()</div>
+    <div class="buttons" on.keydown={keys.keep_enter(event)}>children()</div>
   </header>
 }
 

@@ -4,15 +4,24 @@ import ./deal { Seat, seat_count }
 import ./figure { Figure }
 import ./floor { Floor }
 import ./game
+import ./gesture
 import ./handshake { Handshake }
 import ./rope { Lasso, Rope }
 import ./screen
 
 pub view Pit() {
   <div class="pit" style.--shape={screen.shape.width / screen.shape.height}>
-    <svg viewBox={screen.shape.view_box()} role="group" aria-label="The pit">
+    <svg
+      viewBox={screen.shape.view_box()}
+      role="group"
+      aria-label="The pit"
+      on.pointerdown={gesture.press(event, none)}
+      on.pointermove={gesture.move(event)}
+      on.pointerup={gesture.release(event)}
+      on.pointercancel={gesture.cancel()}
+    >
       <Floor stage={screen.shape}/>
-      <Rope stage={screen.shape} seats={game.links.keys()}/>
+      <Rope stage={screen.shape} seats={game.links.keys()} loose_end={gesture.loose_end}/>
       for seat in 0..seat_count { <Place seat={seat}/> }
     </svg>
     if not game.links.is_empty() { <Handshake/> }
@@ -30,7 +39,15 @@ view Place(seat: Seat) {
     role="checkbox"
     aria-checked={game.links.has(seat)}
     tabindex="0"
-    on.click={game.toggle(seat)}
+    on.pointerdown={
+      event.stop_propagation()
+      gesture.press(event, seat)
+    }
+    // With this, the pointer is followed outside the pit too.
+    on.pointermove={}
+    // A screen reader clicks without a pointer.
+    on.click={if event.click_count == 0 { game.toggle(seat) }}
+    on.keydown.space.prevent={if not event.repeat { game.toggle(seat) }}
     aria-label="{cast.name(seat)} {@signal?.words() else "is resting"}"
   >
     <rect class="reach" x="-108" y="-92" width="216" height="200" rx="24"/>

@@ -2,8 +2,8 @@
 import ./deal { Seat }
 import ./stage { Point, Stage }
 
-pub view Rope(stage: Stage, seats: [Seat]) {
-  live path = route(seats.map(seat => stage.seat(seat)))
+pub view Rope(stage: Stage, seats: [Seat], loose_end: Point? = none) {
+  live path = route(seats.map(seat => stage.seat(seat)), loose_end)
 
   <g class="rope" aria-hidden="true"><Strand path={@path}/></g>
 }
@@ -24,13 +24,15 @@ view Strand(path: Str) {
   <path class="twist" d={path}/>
 }
 
-// Goes through each point in turn, and back to the first.
-fn route(points: [Point]) -> Text {
-  if points.size < 2 { return "" }
-  var path = "M{points[0].svg()}"
-  for i, from in points {
-    to = points[(i + 1) % points.size]
-    path.add(" Q{bend(from, to).svg()} {to.svg()}")
+// Goes through each point in turn, and then to the loose end or else back to the first.
+fn route(points: [Point], loose_end: Point?) -> Text {
+  first = points.first() else return ""
+  var path = "M{first.svg()}"
+  for i in 1..points.size { path.add(length(points[i - 1], points[i])) }
+  if loose_end is some(end) {
+    path.add(" L{end.svg()}")
+  } else if points.size > 1 {
+    path.add(length(points[points.size - 1], first))
   }
 
   path
@@ -38,7 +40,8 @@ fn route(points: [Point]) -> Text {
 
 // A length of rope sags into the pit, clear of the traders between its ends. It also bows to its
 // own left, so that two lengths between the same pair make a loop and not a line.
-fn bend(from: Point, to: Point) -> Point {
+fn length(from: Point, to: Point) -> Text {
   middle = from.toward(to, 0.5).scaled(0.45)
-  Point { x: middle.x + (to.y - from.y) * 0.13, y: middle.y - (to.x - from.x) * 0.13 }
+  bend = Point { x: middle.x + (to.y - from.y) * 0.2, y: middle.y - (to.x - from.x) * 0.2 }
+  " Q{bend.svg()} {to.svg()}"
 }

@@ -9,6 +9,8 @@ pub fn Point.toward(self, other: Point, share: F64) -> Point {
   Point { x: @x + (other.x - @x) * share, y: @y + (other.y - @y) * share }
 }
 
+pub fn Point.distance(self, other: Point) -> F64 { (@x - other.x).hypot(@y - other.y) }
+
 pub fn Point.svg(self) -> Text { "{@x.to_fixed(0)} {@y.to_fixed(0)}" }
 
 // The pit is wide on a desk, and tall on a phone.
@@ -30,6 +32,22 @@ pub fn Stage.seat(self, seat: Seat) -> Point {
   point = quarter(self)[min(at, 4 - at)]
   on_right = Point { ..point, y: if at > 2 { -point.y } else { point.y } }
   if seat < 5 { on_right } else { on_right.scaled(-1.0) }
+}
+
+// The point that's at these shares of the drawing's width and height.
+pub fn Stage.point_at(self, across: F64, down: F64) -> Point {
+  Point { x: (across - 0.5) * @width, y: (down - 0.5) * @height }
+}
+
+// A rope catches a smaller area than a tap does, so that it can pass between neighbors.
+const catch_radius = 82.0
+
+pub fn Stage.seat_near(self, point: Point) -> Seat? {
+  for seat in 0..seat_count {
+    if @seat(seat).distance(point) < catch_radius { return seat }
+  }
+
+  none
 }
 
 // The outline of a step, as a share of the way out to the traders.

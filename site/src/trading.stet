@@ -1,6 +1,7 @@
 // The screen on which a day is played.
 import ./bar { Bar }
 import ./game
+import ./keys
 import ./pit { Pit }
 import ./ticket { Ticket }
 
@@ -8,6 +9,6 @@ pub view Trading() {
   <div class="trading">
     <Bar><button on.click={game.leave()}>"Leave the pit"</button></Bar>
     <div class="hall"><Pit/></div>
-    <aside><Ticket/></aside>
+    <aside on.keydown={keys.keep_enter(event)}><Ticket/></aside>
   </div>
 }

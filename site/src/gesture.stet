@@ -1,0 +1,72 @@
+// Turns presses and drags into changes to the loop.
+import ./deal { Seat }
+import ./game
+import ./screen
+import ./stage { Point }
+
+type Drag {
+  pointer: Int,
+  at: Point? = none,
+  // The traders that the pointer has been over, and the one that it's over now.
+  visited: Set<Seat> = Set(),
+  over: Seat? = none,
+  // A press on someone who was already in the loop lets them go, unless it turns into a drag.
+  to_let_go: Seat? = none,
+}
+
+var drag: Drag? = none
+
+// The rope trails after the pointer, until that's back at the trader whom the loop began with.
+pub live loose_end = if is_back_at_start() { none } else { @drag?.at }
+
+fn is_back_at_start() -> Bool {
+  held = @drag else return false
+  held.visited.size >= 2 and game.links.size >= 2 and held.over == game.links.keys().first()
+}
+
+pub fn press(event: PointerEvent, seat: Seat?) {
+  if event.button != 0 { return }
+  @drag = Drag {
+    pointer: event.id,
+    to_let_go: if seat is some(it) and game.links.has(it) { it } else { none },
+  }
+
+  pass_over(seat)
+}
+
+pub fn move(event: PointerEvent) {
+  if @drag?.pointer != event.id or event.width <= 0.0 { return }
+  at = screen.shape.point_at(event.x / event.width, event.y / event.height)
+  if edit @drag is some(held) { held.at = at }
+  pass_over(screen.shape.seat_near(at))
+}
+
+fn pass_over(seat: Seat?) {
+  if edit @drag is some(held) {
+    held.over = seat
+    if seat is some(it) { held.visited.add(it) }
+  }
+
+  if seat is some(it) { game.rope_in(it) }
+}
+
+pub fn release(event: PointerEvent) {
+  held = copy @drag else return
+  if held.pointer != event.id { return }
+  if is_back_at_start() {
+    game.shake()
+  } else if held.to_let_go is some(seat) and held.visited.size == 1 and held.is_near(seat) {
+    game.let_go(seat)
+  }
+
+  cancel()
+}
+
+// A finger wobbles, and may have come down on the very edge of a trader.
+fn Drag.is_near(self, seat: Seat) -> Bool {
+  at = @at else return true
+  at.distance(screen.shape.seat(seat)) < 160.0
+}
+
+// An interrupted drag leaves the loop as it is, and closes nothing.
+pub fn cancel() { @drag = none }

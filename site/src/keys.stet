@@ -1,0 +1,45 @@
+// The keyboard.
+import widgets/shortcuts { Command }
+import ./cast
+import ./deal { Seat, seat_count }
+import ./game
+
+pub type Action = rope(Seat) | shake | drop_rope
+
+pub const loop_commands: List<Command<Action>> = [
+  Command { id: :shake, label: "Shake on it", keys: "enter" },
+  Command { id: :drop_rope, label: "Drop the rope", keys: "escape" },
+]
+
+const commands = loop_commands + List.filled_by(seat_count, seat => trader_command(seat))
+
+fn trader_command(seat: Seat) -> Command<Action> {
+  Command {
+    id: :rope(seat),
+    label: cast.name(seat),
+    keys: cast.name(seat).first_bytes(1).lower_ascii(),
+  }
+}
+
+var listener = shortcuts.Listener()
+
+pub fn press(event: KeyEvent) {
+  if game.phase != :trading or event.repeat { return }
+  chosen = @listener.press(event, commands) else return
+  match chosen {
+    :rope(seat) => {
+      game.toggle(seat)
+
+      // Otherwise Enter might go to a button that was pressed earlier.
+      Window.focus("seat-{seat}")
+    }
+    :shake => game.shake()
+    :drop_rope => game.drop_rope()
+  }
+}
+
+// For an element with buttons in it. Enter presses the one that has the focus, and so mustn't close
+// the loop as well.
+pub fn keep_enter(event: KeyEvent) {
+  if event.key == "Enter" { event.stop_propagation() }
+}

@@ -1,0 +1,34 @@
+import test_tabs { css, open_tab }
+import ./helpers { roped, start, text }
+
+with test_tabs
+
+test "initials rope traders in, and Enter shakes on it, once" {
+  tab = start("Tuesday")
+  for key in ["i", "a", "d", "a", "a"] { tab.press(key) }
+  expect roped(tab) == [0, 3, 8]
+  tab.press("enter")
+  tab.press("enter")
+  expect text(tab, "#purse") == "32" and text(tab, "#verdict") == "Deal! You kept 12 coins."
+}
+
+test "Space ropes in the trader who has the focus, and Escape drops the rope" {
+  tab = start("Monday")
+  tab.press_in(css("#seat-8"), "space")
+  expect tab.attribute(css("#seat-8"), "aria-checked") == "true"
+  tab.press("escape")
+  expect tab.attribute(css("#seat-8"), "aria-checked") == "false"
+}
+
+test "Enter on a button presses that button, and closes no deal" {
+  tab = start("Monday")
+  tab.press("i")
+  tab.press_in("Drop the rope", "enter")
+  expect roped(tab).is_empty() and text(tab, "#purse") == "20"
+}
+
+test "the keys leave the front page alone" {
+  tab = open_tab("/")
+  tab.press_in("Trade on Friday", "enter")
+  expect text(tab, "h1") == "Friday"
+}
