@@ -1,4 +1,5 @@
 // The pit while it's trading.
+import ./bulletin { Heard, Newsboy, Saw }
 import ./cast
 import ./deal { Seat, seat_count }
 import ./figure { Figure }
@@ -6,6 +7,7 @@ import ./floor { Floor }
 import ./game
 import ./gesture
 import ./handshake { Handshake }
+import ./payoff { Payoff }
 import ./rope { Lasso, Rope }
 import ./screen
 
@@ -23,6 +25,10 @@ pub view Pit() {
       <Floor stage={screen.shape}/>
       <Rope stage={screen.shape} seats={game.links.keys()} loose_end={gesture.loose_end}/>
       for seat in 0..seat_count { <Place seat={seat}/> }
+      if game.current.spreading() is some(round) { <Newsboy round={round}/> }
+      if game.current.recent_deal() is some(links) {
+        <Payoff key={game.current.deals.size} links={links}/>
+      }
     </svg>
     if not game.links.is_empty() { <Handshake/> }
   </div>
@@ -31,6 +37,7 @@ pub view Pit() {
 view Place(seat: Seat) {
   live trader = game.current.pit.traders[seat]
   live signal = @trader.signal()
+  live recent = game.current.recent_deal()
 
   <g
     class="place"
@@ -57,6 +64,11 @@ view Place(seat: Seat) {
       signal={@signal}
       patience={@trader.call?.patience(game.current.now) else 0.0}
       shows_numbers={game.current.today.is_quiet()}
+      is_pleased={@recent?.has(seat) else false}
     />
+    if game.current.spreading() is some(round) and round.reaches(seat) <= game.current.now {
+      <Heard round={round}/>
+    }
+    if @recent is some(links) and deal.is_witness(links, seat) and not links.has(seat) { <Saw/> }
   </g>
 }

@@ -35,6 +35,17 @@ pub fn Session.is_in_lesson(self) -> Bool {
 
 pub fn Session.seconds_left(self) -> Int { (@today.ticks() - @now).ceil_div(ticks_a_second) }
 
+// The round that the newsboy is on, if he's in the pit.
+pub fn Session.spreading(self) -> Round? {
+  if @round is some(round) and not round.is_over(@now) { round } else { none }
+}
+
+// The latest deal, for as long as the pit is still talking about it.
+pub fn Session.recent_deal(self) -> Loop? {
+  latest = try @deals.last()
+  if @now - latest.closed_at < 2 * ticks_a_second { latest.links } else { none }
+}
+
 pub fn Session.tick(edit self) {
   // Time moves no goods, and changes no mind but that of the trader whom the newsboy has just
   // reached.

@@ -34,6 +34,13 @@ pub fn Stage.seat(self, seat: Seat) -> Point {
   if seat < 5 { on_right } else { on_right.scaled(-1.0) }
 }
 
+// A place such as 2.5 is halfway from one seat to the next, and the count goes on round the pit.
+pub fn Stage.between_seats(self, place: F64) -> Point {
+  passed = place.floor().to_int() else panic("a place is a small number")
+  (from, to) = (passed.floor_mod(seat_count), (passed + 1).floor_mod(seat_count))
+  @seat(from).toward(@seat(to), place - place.floor())
+}
+
 // The point that's at these shares of the drawing's width and height.
 pub fn Stage.point_at(self, across: F64, down: F64) -> Point {
   Point { x: (across - 0.5) * @width, y: (down - 0.5) * @height }

@@ -1,0 +1,58 @@
+import test_tabs { BrowserTab, css, wait }
+import ./helpers { label, pick, start, text }
+import ./opinion { News }
+import ./stage { Stage }
+
+with test_tabs
+
+fn seats_with(tab: BrowserTab, mark: Str) -> List<Int> {
+  List.filled_by(10, seat => Int(seat)).filter(seat => tab.count(css("#seat-{seat} {mark}")) == 1)
+}
+
+fn price(said: Str) -> Int? { said.cut_text(" at ").1?.to_int() }
+
+test "the newsboy stops at each trader in turn, and their price moves as the headline says" {
+  tab = start("Wednesday")
+  wait(24s)
+  expect text(tab, ".headline") == "All quiet in the fields" and tab.count(css(".newsboy")) == 0
+  wait(1s)
+  news = News.all.first_where(it => it.headline == text(tab, ".headline")) else panic("no news")
+  direction = if news.shift > 0 { "up" } else { "down" }
+  expect text(tab, ".effect")
+    == "Those who hear it mark {news.season.name} {direction} {news.shift.abs()}."
+
+  var revised = 0
+  for heard in 1..=10 {
+    wait(1300ms)
+    (knew, said) = (seats_with(tab, ".heard"), List.filled_by(10, seat => label(tab, seat)))
+    wait(100ms)
+    expect tab.count(css(".heard .{direction}")) == heard
+    seat = seats_with(tab, ".heard").first_where(it => not knew.has(it)) else panic("nobody heard")
+    at = Stage.wide.seat(seat).scaled(0.5)
+    expect (tab.attribute(css(".newsboy"), "style") else "").contains("({at.x}px, {at.y}px)")
+    was = price(said[seat]) else continue
+    moved = (price(label(tab, seat)) else continue) - was
+    if said[seat].contains(news.season.name) {
+      expect 0 <= moved * news.shift <= news.shift * news.shift
+      revised += moved.abs()
+    } else {
+      expect moved == 0
+    }
+  }
+
+  expect revised > 0
+  wait(2s)
+  expect tab.count(css(".newsboy, .heard")) == 0 and text(tab, ".headline") == news.headline
+}
+
+test "a deal sends its turnips flying, and is seen by the neighbors of those in it" {
+  tab = start("Tuesday")
+  pick(tab, [8, 0, 3])
+  tab.click("Shake on it")
+  expect seats_with(tab, ".saw") == [1, 2, 4, 7, 9]
+  expect text(tab, ".gain") == "+12"
+  expect tab.count(css(".outward [data-season=autumn]")) == 4
+  expect tab.count(css(".outward [data-season=spring]")) == 3
+  wait(2s)
+  expect tab.count(css(".saw, .gain")) == 0
+}
