@@ -8,7 +8,7 @@
   transition: background 0.4s, box-shadow 0.4s;
 }
 
-.fresh { background: #fffdf6; box-shadow: 0 0 0 3px #e2503c; }
+.fresh { background: #fffdf6; box-shadow: inset 0 0 0 3px #e2503c; }
 h2 { margin-bottom: 0.45rem; border-bottom: 3px double; font: italic 700 1.05rem/1.6 var(--font-heading); }
 .headline { font: 700 1.15rem/1.2 var(--font-heading); animation: print 0.5s ease-out; }
 .effect { margin-top: 0.3rem; font-size: 0.85rem; }

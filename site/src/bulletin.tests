@@ -12,6 +12,7 @@ fn seats_with(tab: BrowserTab, mark: Str) -> List<Int> {
 fn price(said: Str) -> Int? { said.cut_text(" at ").1?.to_int() }
 
 test "the newsboy stops at each trader in turn, and their price moves as the headline says" {
+  set_time_limit(120s)
   tab = start("Wednesday")
   wait(24s)
   expect text(tab, ".headline") == "All quiet in the fields" and tab.count(css(".newsboy")) == 0

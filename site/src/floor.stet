@@ -15,6 +15,7 @@ pub view Floor(stage: Stage) {
       />
       <polygon points={stage.outline(share)} fill={color} stroke={color} stroke-width="60"/>
     }
+    <g transform="translate(0 20) scale(2)" opacity="0.22"><Turnip/></g>
   </g>
 }
 

@@ -31,8 +31,8 @@ test "a drag that ends elsewhere leaves the loop open, and another can finish it
 
 test "a tap on the first trader lets them go, and closes nothing" {
   tab = start("Monday")
-  pick(tab, [8, 1, 8])
-  expect roped(tab) == [1] and text(tab, "#purse") == "20"
+  pick(tab, [8, 2, 8])
+  expect roped(tab) == [2] and text(tab, "#purse") == "20"
 }
 
 test "a drag through one trader alone buys nothing" {
@@ -44,7 +44,7 @@ test "a drag through one trader alone buys nothing" {
 
 test "Escape in the middle of a drag calls it off" {
   tab = start("Monday")
-  drag_through(tab, [8, 1, 8])
+  drag_through(tab, [8, 2, 8])
   tab.press("escape")
   tab.pointer_up()
   expect roped(tab).is_empty() and text(tab, "#purse") == "20"
@@ -57,7 +57,7 @@ test "a finger can draw a loop on a phone" {
   tab.visit("/")
   tab.tap("Trade on Monday")
   tab.finger_down(css("#seat-8"), 55.0, 50.0)
-  tab.finger_move(css("#seat-1"), 55.0, 50.0)
+  tab.finger_move(css("#seat-2"), 55.0, 50.0)
   tab.finger_move(css("#seat-8"), 55.0, 50.0)
   tab.finger_up()
   expect text(tab, "#purse") == "27"

@@ -49,5 +49,5 @@ table emblem(season: Season?) -> Str {
   some(:spring) => "M0 10 V0 M0 2 Q-11 2 -10 -7 Q0 -7 0 2 M0 0 Q0 -10 10 -9 Q11 0 0 0"
   some(:autumn) => "M-9 9 L3 -3 M-6 6 Q-11 -8 9 -9 Q8 11 -6 6"
   some(:winter) => "M0 -10 V10 M-9 -5 L9 5 M-9 5 L9 -5"
-  none          => "M-9 0 a9 9 0 1 0 18 0 a9 9 0 1 0 -18 0 M0 -4 V4"
+  none          => "M-9 0 a9 9 0 1 0 18 0 a9 9 0 1 0 -18 0 M-4 0 a4 4 0 1 0 8 0 a4 4 0 1 0 -8 0"
 }

@@ -10,7 +10,7 @@ const autumn = Lot { count: 4, season: :autumn }
 
 // The traders to rope in, in order.
 pub table steps(today: Day) -> List<(Seat, Wish)> {
-  :monday  => [(8, :sell(spring)), (1, :buy(spring))]
+  :monday  => [(8, :sell(spring)), (2, :buy(spring))]
   :tuesday => [(8, :sell(autumn)), (0, :swap(spring, autumn)), (3, :buy(spring))]
   else     => []
 }

@@ -6,6 +6,7 @@ import ./figure { Figure }
 import ./floor { Floor }
 import ./game
 import ./gesture
+import ./guide { Tracing }
 import ./handshake { Handshake }
 import ./payoff { Payoff }
 import ./rope { Lasso, Rope }
@@ -23,6 +24,7 @@ pub view Pit() {
       on.pointercancel={gesture.cancel()}
     >
       <Floor stage={screen.shape}/>
+      if game.current.is_in_lesson() { <Tracing/> }
       <Rope stage={screen.shape} seats={game.links.keys()} loose_end={gesture.loose_end}/>
       for seat in 0..seat_count { <Place seat={seat}/> }
       if game.current.spreading() is some(round) { <Newsboy round={round}/> }

@@ -37,7 +37,7 @@ test "on a loud day the fingers alone say what each trader wants" {
   tab = start("Friday")
   for _ in 0..4 {
     wait(13s)
-    expect tab.count(css(".hand")) >= 8 and tab.count(css(".hand text")) == 0
+    expect tab.count(css(".pit .hand")) >= 8 and tab.count(css(".pit .hand text")) == 0
     for seat in 0..10 {
       expect label(tab, seat) == "{text(tab, "#seat-{seat} .name")} {read_trader(tab, seat)}"
     }

@@ -2,7 +2,7 @@
 import ./cast
 import ./deal { Seat, seat_count }
 import ./figure { Figure }
-import ./floor { Floor, Turnip }
+import ./floor { Floor }
 import ./rope { Lasso, Rope }
 import ./signal { Lot, Signal }
 import ./stage { Stage }
@@ -27,7 +27,6 @@ pub view Poster(stage: Stage) {
     aria-label="Ten traders round a pit, signaling with their fingers"
   >
     <Floor stage={stage}/>
-    <g transform="translate(0 20) scale(2)"><Turnip/></g>
     <Rope stage={stage} seats={roped}/>
     for seat in 0..seat_count {
       <g transform="translate({stage.seat(seat).svg()})">

@@ -25,7 +25,7 @@ view Strand(path: Str) {
 }
 
 // Goes through each point in turn, and then to the loose end or else back to the first.
-fn route(points: [Point], loose_end: Point?) -> Text {
+pub fn route(points: [Point], loose_end: Point?) -> Text {
   first = points.first() else return ""
   var path = "M{first.svg()}"
   for i in 1..points.size { path.add(length(points[i - 1], points[i])) }

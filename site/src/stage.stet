@@ -24,7 +24,7 @@ pub fn Stage.view_box(self) -> Text { "{-@width / 2.0} {-@height / 2.0} {@width}
 // The first three seats, clockwise from the top. The other seven mirror them.
 table quarter(stage: Stage) -> List<Point> {
   :wide => [Point { x: 125.0, y: -305.0 }, Point { x: 365.0, y: -215.0 }, Point { x: 455.0, y: 0.0 }]
-  :tall => [Point { x: 120.0, y: -425.0 }, Point { x: 245.0, y: -215.0 }, Point { x: 255.0, y: 0.0 }]
+  :tall => [Point { x: 120.0, y: -425.0 }, Point { x: 245.0, y: -215.0 }, Point { x: 245.0, y: 0.0 }]
 }
 
 pub fn Stage.seat(self, seat: Seat) -> Point {

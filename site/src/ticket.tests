@@ -20,7 +20,7 @@ test "the ticket adds up a chain, and shaking on it pays the difference" {
   tab.click("Shake on it")
   expect text(tab, "#purse, #barrow") == "32 | empty"
   expect text(tab, "#verdict") == "Deal! You kept 12 coins."
-  expect roped(tab).is_empty() and tab.count(css(".hand")) == 0
+  expect roped(tab).is_empty() and tab.count(css(".pit .hand")) == 0
 }
 
 test "turnips that nobody takes go in the barrow, and can be sold from it" {
@@ -40,11 +40,11 @@ test "turnips that nobody takes go in the barrow, and can be sold from it" {
 
 test "a loop that's short of turnips is refused, and can then be mended" {
   tab = start("Monday")
-  pick(tab, [1])
+  pick(tab, [2])
   expect text(tab, ".handshake[data-outlook=refused] > *") == "3 | spring short"
   tab.click("Shake on it")
   expect text(tab, "#verdict") == "No deal. You’re 3 spring short."
-  expect text(tab, "#purse") == "20" and label(tab, 1) == "Basil buys 3 spring at 7"
+  expect text(tab, "#purse") == "20" and label(tab, 2) == "Cora buys 3 spring at 7"
 
   pick(tab, [8])
   tab.click("Shake on it")

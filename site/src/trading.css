@@ -19,3 +19,7 @@ aside {
   .trading { grid-template: "bar" auto "hall" minmax(0, 1fr) "side" 8.5rem / minmax(0, 1fr); }
   aside { gap: 0.35rem; padding: 0 0.5rem 0.5rem; }
 }
+
+@media (orientation: portrait), (max-height: 38rem) {
+  .reminder { display: none; }
+}

@@ -2,6 +2,7 @@
 import ./bar { Bar }
 import ./bulletin { Gazette }
 import ./game
+import ./guide { Coach, FingerCode }
 import ./keys
 import ./pit { Pit }
 import ./ticket { Ticket }
@@ -10,6 +11,10 @@ pub view Trading() {
   <div class="trading">
     <Bar><button on.click={game.leave()}>"Leave the pit"</button></Bar>
     <div class="hall"><Pit/></div>
-    <aside on.keydown={keys.keep_enter(event)}><Gazette/><Ticket/></aside>
+    <aside on.keydown={keys.keep_enter(event)}>
+      if game.current.is_in_lesson() { <Coach today={game.current.today}/> } else { <Gazette/> }
+      <Ticket/>
+      <div class="reminder"><FingerCode/></div>
+    </aside>
   </div>
 }

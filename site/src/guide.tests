@@ -1,0 +1,27 @@
+import test_tabs { css, wait }
+import ./helpers { label, pick, start, text }
+
+with test_tabs
+
+test "Monday's coaching matches the hands, and the clock waits for the first deal" {
+  tab = start("Monday")
+  wait(60s)
+  expect text(tab, ".coach")
+    .starts_with("Ida sells 3 spring turnips at 5 each, and Cora buys 3 at 7.")
+  expect label(tab, 8) == "Ida sells 3 spring at 5" and label(tab, 2) == "Cora buys 3 spring at 7"
+  expect text(tab, "#clock") == "1:15" and tab.count(css(".tracing")) == 1
+
+  pick(tab, [8, 2])
+  tab.click("Shake on it")
+  wait(5s)
+  expect text(tab, "#clock") == "1:10" and tab.count(css(".tracing, .coach")) == 0
+}
+
+test "each hand on the code card shows its own number" {
+  tab = start("Friday")
+  for number in 1..=9 {
+    hand = ".code li:nth-child({number})"
+    expect text(tab, hand) == "{number}"
+    expect tab.count(css("{hand} .finger.up")) + 5 * tab.count(css("{hand} .thumb.up")) == number
+  }
+}
