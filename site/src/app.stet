@@ -1,6 +1,7 @@
 // Fingers in the Pit: a game of matching traders in a turnip market.
 import ./front { Front }
 import ./game
+import ./home { Home }
 import ./keys
 import ./trading { Trading }
 
@@ -8,7 +9,8 @@ view Page() {
   <main on.keydown={keys.press(event)}>
     match game.phase {
       :front => <Front/>
-      :trading => <Trading/>
+      :trading | :bell => <Trading/>
+      :home => <Home/>
     }
   </main>
 }

@@ -1,8 +1,11 @@
 // The figures along the top of the trading screen.
+import ./day { Day }
 import ./floor { Turnip }
 import ./game
-import ./goods { Season }
+import ./goods { Goods, Season }
 import ./keys
+import ./reckoning
+import ./stars { StarRow }
 import ./words
 
 pub view Bar(children: view()) {
@@ -16,6 +19,10 @@ pub view Bar(children: view()) {
         <dt>"Bell in"</dt><dd id="clock">{words.clock(@seconds)}</dd>
       </div>
       <div><dt>"Purse"</dt><dd id="purse">"{@broker.coins}"</dd></div>
+      <div>
+        <dt id="goal">{goal(game.current.today, @broker)}</dt>
+        <dd><StarRow earned={reckoning.stars(game.current.today, @broker)}/></dd>
+      </div>
       <div class.laden={not @broker.has_no_turnips()}>
         <dt>"Barrow"</dt>
         <dd id="barrow">
@@ -36,4 +43,10 @@ view Heap(season: Season, count: Int) {
     "{count}"
     <span class="season">" {season.name}"</span>
   </span>
+}
+
+fn goal(today: Day, broker: Goods) -> Text {
+  profit = reckoning.profit(broker)
+  target = reckoning.targets(today).first_where(it => it > profit) else return "Stars"
+  "{target - profit} to go"
 }

@@ -4,7 +4,7 @@ import ./deal { Loop, Seat }
 import ./session { Session }
 import ./words
 
-pub type Phase = front | trading
+pub type Phase = front | trading | bell | home
 
 pub var phase = Phase.front
 pub var current = Session(:monday, 0)
@@ -74,5 +74,13 @@ task keep_time {
     @current.tick()
   }
 
-  leave()
+  drop_rope()
+  @phase = :bell
+}
+
+task go_home {
+  run while @phase == :bell
+
+  await sleep(2s)
+  @phase = :home
 }

@@ -34,3 +34,39 @@ pub fn wait_for_trader(tab: BrowserTab, said: Str) -> Int {
 
   panic("no trader said that")
 }
+
+// Reads a label such as "Ida sells 3 spring at 5" as ("sells", "3 spring", 15).
+fn order(said: Str) -> (Text, Text, Int)? {
+  [_, verb, count, season, "at", price] = said.words().list() else return none
+  (verb, "{count} {season}", (try count.to_int()) * (try price.to_int()))
+}
+
+// Closes a loop between a seller and a buyer of the same lot, if there's a profit in one. Returns
+// what that should have added to the purse.
+pub fn trade_a_pair(tab: BrowserTab) -> Int {
+  orders = List.filled_by(10, seat => order(label(tab, seat)))
+  for seller, offer in orders {
+    some(("sells", lot, cost)) = offer else continue
+    for buyer, bid in orders {
+      if bid is some(("buys", wanted, paid)) and wanted == lot and paid > cost {
+        pick(tab, [seller, buyer])
+        tab.click("Shake on it")
+        return paid - cost + 1
+      }
+    }
+  }
+
+  0
+}
+
+// Trades pairs until Monday's bell, and returns the profit that they should have made.
+pub fn trade_through_monday(tab: BrowserTab) -> Int {
+  var profit = 0
+  for _ in 0..25 {
+    profit += trade_a_pair(tab)
+    wait(3s)
+  }
+
+  wait(2s)
+  profit
+}

@@ -46,7 +46,7 @@ test "on a loud day the fingers alone say what each trader wants" {
 
 test "the clock counts down to the bell" {
   tab = start("Wednesday")
-  expect text(tab, ".bar dd") == "1:40 | 20 | empty"
+  expect text(tab, "#clock, #purse, #goal, #barrow") == "1:40 | 20 | 60 to go | empty"
   wait(41s)
   expect text(tab, "#clock") == "0:59"
 }

@@ -4,13 +4,13 @@ import ./goods { Goods, Season }
 import ./market { opening_purse }
 
 // The carter's charge for each turnip that he brings to the house.
-pub const cartage = 1
+const cartage = 1
 
 pub type Stars = Int where 0 <= it <= 3
 
-pub fn profit(broker: Goods) -> Int {
-  broker.coins - opening_purse - cartage * broker.all_turnips()
-}
+pub fn carting(broker: Goods) -> Int { cartage * broker.all_turnips() }
+
+pub fn profit(broker: Goods) -> Int { broker.coins - opening_purse - carting(broker) }
 
 // The profit that each of the three stars takes.
 pub fn targets(today: Day) -> List<Int> { [today.goal / 2, today.goal, today.goal * 3 / 2] }

@@ -18,7 +18,7 @@ test "the ticket adds up a chain, and shaking on it pays the difference" {
   expect text(tab, "#purse") == "20"
 
   tab.click("Shake on it")
-  expect text(tab, "#purse, #barrow") == "32 | empty"
+  expect text(tab, "#purse, #goal, #barrow") == "32 | 38 to go | empty"
   expect text(tab, "#verdict") == "Deal! You kept 12 coins."
   expect roped(tab).is_empty() and tab.count(css(".pit .hand")) == 0
 }

@@ -15,6 +15,22 @@ aside {
   overflow-y: auto;
 }
 
+.bell {
+  position: fixed;
+  inset: 0;
+  display: grid;
+  place-content: center;
+  justify-items: center;
+  background: #1d1117c0;
+  color: var(--gold);
+  font: 700 3.2rem var(--font-heading);
+}
+
+.swinging { transform-origin: 50% 10%; animation: swing 0.3s ease-in-out infinite alternate; }
+.swinging :global(svg) { width: 9rem; height: 9rem; }
+
+@keyframes swing { from { rotate: -18deg; } to { rotate: 18deg; } }
+
 @media (orientation: portrait) {
   .trading { grid-template: "bar" auto "hall" minmax(0, 1fr) "side" 8.5rem / minmax(0, 1fr); }
   aside { gap: 0.35rem; padding: 0 0.5rem 0.5rem; }

@@ -1,4 +1,5 @@
 // The screen on which a day is played.
+import icons { Icon }
 import ./bar { Bar }
 import ./bulletin { Gazette }
 import ./game
@@ -16,5 +17,13 @@ pub view Trading() {
       <Ticket/>
       <div class="reminder"><FingerCode/></div>
     </aside>
+    if game.phase == :bell { <Bell/> }
+  </div>
+}
+
+view Bell() {
+  <div class="bell" role="alert">
+    <span class="swinging"><Icon name={icons.bell_ring}/></span>
+    "Hands down!"
   </div>
 }

@@ -1,0 +1,48 @@
+import test_tabs { css, wait }
+import ./helpers { pick, start, text, trade_through_monday, wait_for_trader }
+
+with test_tabs
+
+test "a day of clean loops ends with no delivery, and the profit that its deals add up to" {
+  tab = start("Monday")
+  profit = trade_through_monday(tab)
+  expect text(tab, "h1") == "Not a turnip in sight" and tab.count(css(".pile .turnip")) == 0
+  expect text(tab, ".account dd") == "{20 + profit} | −20 | +{profit}"
+  expect profit >= 40
+  expect text(tab, ".stars")
+    == ("★".repeat(min(profit / 40, 3)) + "☆".repeat(3 - min(profit / 40, 3)))
+
+  tab.click("On to Tuesday")
+  expect text(tab, "h1, #clock, #purse, #barrow") == "Tuesday | 1:30 | 20 | empty"
+}
+
+test "each unmatched turnip is delivered, and charged for" {
+  tab = start("Tuesday")
+  pick(tab, [8])
+  tab.click("Shake on it")
+  wait(92s)
+  expect text(tab, "h1") == "A delivery of 4 turnips"
+  expect tab.count(css(".pile .turnip")) == 4 and tab.count(css(".pile [data-season=autumn]")) == 4
+  expect text(tab, ".account dt")
+    == "Purse after 1 deal | What you came with | Carting 4 autumn | Profit"
+  expect text(tab, ".account dd") == "8 | −20 | −4 | −16"
+  expect text(tab, ".stars, #advice") == "☆☆☆ | A profit of 50 earns a star."
+}
+
+test "a loop that's still open at the bell comes to nothing" {
+  tab = start("Friday")
+  wait(112s)
+  pick(tab, [wait_for_trader(tab, "sells")])
+  while not tab.has_text(css("main"), "Hands down!") { wait(100ms) }
+  tab.press("enter")
+  wait(2s)
+  tab.press("enter")
+  expect text(tab, ".account dd") == "20 | −20 | 0"
+  expect tab.texts(css("button")) == ["Try Friday again", "Choose a day"]
+}
+
+test "the advice says what stands between the broker and the next star" {
+  expect advice(:monday, Goods { coins: 60 }) == "A profit of 80 earns the next star."
+  expect advice(:monday, Goods { coins: 200, spring: 1 }).contains("empty barrow")
+  expect advice(:monday, Goods { coins: 200 }).contains("for years")
+}

@@ -1,0 +1,11 @@
+import ./reckoning { Stars }
+
+pub view StarRow(earned: Stars) {
+  <span class="stars" role="img" aria-label="{earned} of 3 stars">
+    for star in 1..=3 {
+      <span>
+        {if star <= earned { "★" } else { "☆" }}
+      </span>
+    }
+  </span>
+}
