@@ -1,12 +1,11 @@
 .front {
   display: grid;
-  grid-template: "header picture" 1fr "week picture" 1fr / minmax(20rem, 27rem) 1fr;
+  grid-template: "header picture" auto "week picture" auto / minmax(20rem, 27rem) 1fr;
   gap: 1.25rem 2rem;
   max-width: 96rem;
   min-height: 100dvh;
   margin: auto;
   padding: 1.5rem 1.5rem 1.5rem 3rem;
-  grid-template-rows: auto auto;
   align-content: center;
 }
 
@@ -36,6 +35,10 @@ h1 i { color: #e58bbf; font-weight: 400; font-size: 0.62em; }
 .day.suggested { background: var(--gold); color: var(--ink); }
 .day strong { font: 700 1.2rem var(--font-heading); }
 .blurb { grid-row: 2; font-size: 0.88rem; opacity: 0.85; }
+.record { grid-area: 1 / 2 / 3; display: grid; place-content: center end; justify-items: end; }
+.record :global(.stars) { font-size: 1.2rem; line-height: 1.2; }
+.day:not(.suggested) :global(.stars) { color: var(--gold); }
+.best { font-size: 0.8rem; white-space: nowrap; }
 
 @media (orientation: portrait) {
   .front { grid-template: "header" "picture" "week" / 1fr; max-width: 44rem; gap: 0.8rem; padding: 1.25rem; }

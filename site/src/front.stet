@@ -1,7 +1,11 @@
 // The front page, where a day is chosen.
+import icons { Icon }
 import ./day { Day, blurb }
 import ./game
+import ./memory
 import ./poster { Poster }
+import ./stars { StarRow }
+import ./words
 
 pub view Front() {
   <div class="front">
@@ -25,11 +29,20 @@ pub view Front() {
 view DayButton(today: Day) {
   <button
     class="plain day"
-    class.suggested={today == :monday}
+    class.suggested={today == memory.suggested_day()}
     aria-label="Trade on {today.title}"
+    aria-describedby="record-{today.name}"
     on.click={game.begin(today)}
   >
     <strong>{today.title}</strong>
     <span class="blurb">{blurb(today)}</span>
+    <span class="record" id="record-{today.name}">
+      if memory.best(today) is some(best) {
+        <StarRow earned={best.stars}/>
+        <span class="best">"Best {words.signed(best.profit)}"</span>
+      } else {
+        <Icon name={icons.arrow_right}/>
+      }
+    </span>
   </button>
 }

@@ -1,6 +1,8 @@
 // The state of play: which day is being traded, and how far it has got.
 import ./day { Day, ticks_a_second }
 import ./deal { Loop, Seat }
+import ./memory
+import ./reckoning
 import ./session { Session }
 import ./words
 
@@ -74,6 +76,12 @@ task keep_time {
     @current.tick()
   }
 
+  ring_bell()
+}
+
+fn ring_bell() {
+  (today, broker) = (@current.today, @current.pit.broker)
+  memory.remember(today, reckoning.profit(broker), reckoning.stars(today, broker))
   drop_rope()
   @phase = :bell
 }

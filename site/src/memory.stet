@@ -1,0 +1,27 @@
+// What the browser remembers between visits.
+import json { Json }
+import storage
+import ./day { Day }
+import ./reckoning { Stars }
+
+// The most profit and the most stars may have come from different tries.
+pub data Best is Json { profit: Int, stars: Stars }
+
+// The bests are kept by the name of their day.
+data Records is Json { bests: Map<Text, Best> = Map() }
+
+live records = storage.slot("records", Records {})
+
+pub fn best(today: Day) -> Best? { @records.value.bests.get(today.name) }
+
+pub fn remember(today: Day, profit: Int, stars: Stars) {
+  @records.change(it => {
+    edit kept = it.bests.get_or_insert(today.name, Best { profit, stars })
+    kept = Best { profit: max(kept.profit, profit), stars: max(kept.stars, stars) }
+  })
+}
+
+// The first day that hasn't earned a star.
+pub fn suggested_day() -> Day? {
+  Day.all.first_where(today => (best(today)?.stars else 0) == 0)
+}
