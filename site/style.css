@@ -3,7 +3,6 @@
 @palette { color: #9c3574; gray: warm }
 
 :root {
-  color-scheme: light;
   --font-heading: "Iowan Old Style", "Palatino Linotype", Palatino, Georgia, serif;
   --radius: 8px;
 
@@ -23,7 +22,7 @@
   --swap: #93306e;
 }
 
-body { background: var(--hall); color: var(--paper); }
+body, main { background: var(--hall); color: var(--paper); }
 h1, h2, h3, p { margin: 0; }
 
 @media (prefers-reduced-motion: reduce) {

@@ -6,10 +6,10 @@ import ./keys
 import ./trading { Trading }
 
 view Page() {
-  <main on.keydown={keys.press(event)}>
+  <main class="light" on.keydown={keys.press(event)}>
     match game.phase {
       :front => <Front/>
-      :trading | :bell => <Trading/>
+      :trading | :paused | :bell => <Trading/>
       :home => <Home/>
     }
   </main>

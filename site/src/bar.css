@@ -26,6 +26,8 @@ dd :global(.stars) { color: var(--gold); }
 .heap svg { display: inline; height: 1em; margin-right: 0.15em; vertical-align: -0.12em; }
 .season { font: 0.8rem var(--font-sans); }
 .buttons { display: flex; gap: 0.25rem; }
+.buttons :global(button) { color: var(--paper); }
+.buttons :global(button:hover) { background: #f8eed824; }
 
 @keyframes pulse { to { opacity: 0.55; } }
 

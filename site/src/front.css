@@ -14,6 +14,7 @@ header { grid-area: header; display: grid; gap: 0.8rem; font: 1.1rem/1.45 var(--
 .kicker { color: var(--gold); font-size: 0.8rem; letter-spacing: 0.16em; text-transform: uppercase; }
 h1 { font-size: clamp(2.4rem, 4.6vw, 3.7rem); line-height: 1; letter-spacing: -0.02em; }
 h1 i { color: #e58bbf; font-weight: 400; font-size: 0.62em; }
+header .link { justify-self: start; color: var(--gold); font: inherit; }
 
 .week { grid-area: week; display: grid; gap: 0.45rem; margin: 0; padding: 0; list-style: none; }
 

@@ -2,12 +2,15 @@
 import icons { Icon }
 import ./day { Day, blurb }
 import ./game
+import ./handbook { Handbook }
 import ./memory
 import ./poster { Poster }
 import ./stars { StarRow }
 import ./words
 
 pub view Front() {
+  var is_reading = false
+
   <div class="front">
     <header>
       <p class="kicker">"The Royal Turnip Exchange presents"</p>
@@ -16,6 +19,7 @@ pub view Front() {
         "Read the traders’ hands. Draw a loop through wishes that cancel out, and keep the "
         "difference. Any turnips you hold at the bell are delivered to your house."
       </p>
+      <button class="link" on.click={@is_reading = true}>"How to play"</button>
     </header>
     <div class="picture"><Poster stage={:wide}/></div>
     <ol class="week" aria-label="The trading week">
@@ -23,6 +27,11 @@ pub view Front() {
         <li><DayButton today={today}/></li>
       }
     </ol>
+    if @is_reading {
+      <Handbook title="How to play" on.close={@is_reading = false}>
+        <button class="primary" on.click={@is_reading = false}>"Got it"</button>
+      </Handbook>
+    }
   </div>
 }
 

@@ -6,7 +6,7 @@ import ./reckoning
 import ./session { Session }
 import ./words
 
-pub type Phase = front | trading | bell | home
+pub type Phase = front | trading | paused | bell | home
 
 pub var phase = Phase.front
 pub var current = Session(:monday, 0)
@@ -27,6 +27,14 @@ pub fn begin(today: Day) {
 }
 
 pub fn leave() { @phase = :front }
+
+pub fn pause() {
+  if @phase == :trading { @phase = :paused }
+}
+
+pub fn resume() {
+  if @phase == :paused { @phase = :trading }
+}
 
 pub fn rope_in(seat: Seat) {
   if @phase != :trading or @links.has(seat) { return }
@@ -91,4 +99,11 @@ task go_home {
 
   await sleep(2s)
   @phase = :home
+}
+
+task pause_when_hidden {
+  loop {
+    await Window.wait_for(["visibilitychange"])
+    if not Window.is_visible() { pause() }
+  }
 }

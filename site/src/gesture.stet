@@ -70,3 +70,10 @@ fn Drag.is_near(self, seat: Seat) -> Bool {
 
 // An interrupted drag leaves the loop as it is, and closes nothing.
 pub fn cancel() { @drag = none }
+
+// The pit may never hear of a release that comes during a pause, or after the bell.
+task end_with_trading {
+  run while game.phase != :trading
+
+  cancel()
+}

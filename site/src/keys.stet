@@ -4,14 +4,15 @@ import ./cast
 import ./deal { Seat, seat_count }
 import ./game
 
-pub type Action = rope(Seat) | shake | drop_rope
+pub type Action = rope(Seat) | shake | drop_rope | pause
 
-pub const loop_commands: List<Command<Action>> = [
+pub const general: List<Command<Action>> = [
   Command { id: :shake, label: "Shake on it", keys: "enter" },
   Command { id: :drop_rope, label: "Drop the rope", keys: "escape" },
+  Command { id: :pause, label: "Pause", keys: "p" },
 ]
 
-const commands = loop_commands + List.filled_by(seat_count, seat => trader_command(seat))
+const commands = general + List.filled_by(seat_count, seat => trader_command(seat))
 
 fn trader_command(seat: Seat) -> Command<Action> {
   Command {
@@ -35,6 +36,7 @@ pub fn press(event: KeyEvent) {
     }
     :shake => game.shake()
     :drop_rope => game.drop_rope()
+    :pause => game.pause()
   }
 }
 

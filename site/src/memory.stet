@@ -25,3 +25,8 @@ pub fn remember(today: Day, profit: Int, stars: Stars) {
 pub fn suggested_day() -> Day? {
   Day.all.first_where(today => (best(today)?.stars else 0) == 0)
 }
+
+live numbers = storage.slot("always_shows_numbers", false)
+pub live always_shows_numbers = @numbers.value
+
+pub fn set_numbers(is_on: Bool) { @numbers.set(is_on) }

@@ -8,6 +8,7 @@ import ./game
 import ./gesture
 import ./guide { Tracing }
 import ./handshake { Handshake }
+import ./memory
 import ./payoff { Payoff }
 import ./rope { Lasso, Rope }
 import ./screen
@@ -65,7 +66,7 @@ view Place(seat: Seat) {
       regular={cast.at(seat)}
       signal={@signal}
       patience={@trader.call?.patience(game.current.now) else 0.0}
-      shows_numbers={game.current.today.is_quiet()}
+      shows_numbers={game.current.today.is_quiet() or memory.always_shows_numbers}
       is_pleased={@recent?.has(seat) else false}
     />
     if game.current.spreading() is some(round) and round.reaches(seat) <= game.current.now {

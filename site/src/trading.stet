@@ -4,21 +4,39 @@ import ./bar { Bar }
 import ./bulletin { Gazette }
 import ./game
 import ./guide { Coach, FingerCode }
+import ./handbook { Handbook }
 import ./keys
 import ./pit { Pit }
 import ./ticket { Ticket }
 
 pub view Trading() {
   <div class="trading">
-    <Bar><button on.click={game.leave()}>"Leave the pit"</button></Bar>
+    <Bar>
+      <button
+        class="ghost icon"
+        aria-label="Pause"
+        title="Pause, and read the rules"
+        on.click={game.pause()}
+      >
+        <Icon name={icons.pause}/>
+      </button>
+    </Bar>
     <div class="hall"><Pit/></div>
     <aside on.keydown={keys.keep_enter(event)}>
       if game.current.is_in_lesson() { <Coach today={game.current.today}/> } else { <Gazette/> }
       <Ticket/>
       <div class="reminder"><FingerCode/></div>
     </aside>
+    if game.phase == :paused { <Pause/> }
     if game.phase == :bell { <Bell/> }
   </div>
+}
+
+view Pause() {
+  <Handbook title="Paused" on.close={game.resume()}>
+    <button on.click={game.leave()}>"Give up the day"</button>
+    <button class="primary" autofocus on.click={game.resume()}>"Back to the pit"</button>
+  </Handbook>
 }
 
 view Bell() {
