@@ -4,6 +4,7 @@ import ./deal { Loop, Seat }
 import ./memory
 import ./reckoning
 import ./session { Session }
+import ./sound
 import ./words
 
 pub type Phase = front | trading | paused | bell | home
@@ -40,6 +41,7 @@ pub fn rope_in(seat: Seat) {
   if @phase != :trading or @links.has(seat) { return }
   @links[seat] = @current.pit.signal(seat) else return
   @notice = ""
+  sound.pluck(@links.size - 1)
 }
 
 pub fn let_go(seat: Seat) {
@@ -65,6 +67,7 @@ pub fn shake() {
   if @phase != :trading or @links.is_empty() { return }
   gained = copy @proceeds
   reason = @current.close(@links) else {
+    sound.coins(@links.size)
     drop_rope()
     @notice = words.done(gained)
     return
@@ -73,6 +76,7 @@ pub fn shake() {
   // A loop that's only short of something can be mended. One that has lost a trader is dropped
   // whole, so that a second press can't close what's left of it.
   if reason is :changed(_) { drop_rope() }
+  sound.thud()
   @notice = "No deal. {words.refusal(reason, @current.pit)}"
 }
 
@@ -82,9 +86,19 @@ task keep_time {
   while not @current.is_over() {
     await sleep(1s / ticks_a_second)
     @current.tick()
+    if not @current.is_in_lesson() { sound_tick() }
   }
 
   ring_bell()
+}
+
+fn sound_tick() {
+  now = @current.now
+  if @current.round?.began_at == now { sound.whistle() }
+  if @current.seconds_left() <= 5 and now % ticks_a_second == 0 { sound.tick() }
+  for seat, trader in @current.pit.traders {
+    if trader.call?.raised_at == now { sound.shout(seat) }
+  }
 }
 
 fn ring_bell() {
@@ -92,6 +106,7 @@ fn ring_bell() {
   memory.remember(today, reckoning.profit(broker), reckoning.stars(today, broker))
   drop_rope()
   @phase = :bell
+  sound.bell()
 }
 
 task go_home {

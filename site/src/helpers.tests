@@ -1,7 +1,9 @@
 import test_tabs { BrowserTab, css, open_tab, wait }
 
+// The sound is turned off, since it would move the test to Chromium, which is much slower.
 pub fn start(day_title: Str) -> BrowserTab {
   tab = open_tab("/")
+  tab.store(:local, "is_muted", "true")
   tab.click("Trade on {day_title}")
   tab
 }

@@ -30,3 +30,8 @@ live numbers = storage.slot("always_shows_numbers", false)
 pub live always_shows_numbers = @numbers.value
 
 pub fn set_numbers(is_on: Bool) { @numbers.set(is_on) }
+
+live muted = storage.slot("is_muted", false)
+pub live is_muted = @muted.value
+
+pub fn set_muted(is_on: Bool) { @muted.set(is_on) }

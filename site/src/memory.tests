@@ -24,3 +24,13 @@ test "records that can't be read are left out" {
   tab.reload()
   expect tab.count(css(".best")) == 0 and text(tab, ".suggested strong") == "Monday"
 }
+
+test "the sound stays off once it's turned off" {
+  tab = open_tab("/")
+  tab.click("Trade on Monday")
+  tab.click("Turn the sound off")
+  tab.reload()
+  tab.click("Trade on Monday")
+  tab.click("Turn the sound on")
+  expect tab.is_visible("Turn the sound off")
+}

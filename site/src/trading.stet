@@ -6,12 +6,20 @@ import ./game
 import ./guide { Coach, FingerCode }
 import ./handbook { Handbook }
 import ./keys
+import ./memory
 import ./pit { Pit }
 import ./ticket { Ticket }
 
 pub view Trading() {
   <div class="trading">
     <Bar>
+      <button
+        class="ghost icon"
+        aria-label={if memory.is_muted { "Turn the sound on" } else { "Turn the sound off" }}
+        on.click={memory.set_muted(not memory.is_muted)}
+      >
+        <Icon name={if memory.is_muted { icons.volume_x } else { icons.volume_2 }}/>
+      </button>
       <button
         class="ghost icon"
         aria-label="Pause"
