@@ -44,6 +44,10 @@ pub fn Opinion.after_news(self, news: News) -> Opinion {
 // A witness moves one coin toward the average of the prices that they saw paid.
 pub fn Opinion.after_deal(self, seen: [Signal]) -> Opinion {
   claim every season: Season { (result.worth(season) - @worth(season)).abs() <= 1 }
+  claim every season: Season {
+    result.worth(season) == @worth(season)
+      or any signal in seen { signal.price_of(season) is not none }
+  }
 
   Opinion {
     spring: @drawn_toward(seen, :spring),

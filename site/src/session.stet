@@ -59,6 +59,12 @@ pub fn Session.tick(edit self) {
           and trader.opinion == was.opinion.after_news(round.news)))
   }
 
+  // So hands that stay up go on saying the same thing, until he gets there.
+  claim every seat: Seat {
+    (was, signal) = ((old @pit).signal(seat), @pit.signal(seat))
+    was is none or signal is none or signal == was or @round?.reaches(seat) == @now
+  }
+
   if @is_over() or @is_in_lesson() { return }
   @now += 1
   if newsboy.is_due(@today, @now) {
