@@ -36,5 +36,6 @@ dd :global(.stars) { color: var(--gold); }
   .bar { padding-inline: 0.7rem 0.3rem; }
   dd { gap: 0.3em; font-size: 1.1rem; }
   dt { font-size: 0.6rem; }
+  dd:has(.heap + .heap) { font-size: 0.8rem; line-height: 1.65; }
   h1, .season { position: absolute; width: 1px; height: 1px; overflow: hidden; clip-path: inset(50%); }
 }

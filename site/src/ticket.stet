@@ -39,7 +39,8 @@ view Lines() {
 }
 
 fn verdict() -> Text {
-  if game.notice != "" { return game.notice }
+  // A trader who has gone matters more than whatever the last try came to.
+  if game.notice != "" and game.refusal is not some(:changed(_)) { return game.notice }
   match game.refusal {
     none => words.barrow_change(game.proceeds)
     some(:nobody) => "Draw through some traders, or tap them one by one."

@@ -75,3 +75,34 @@ test "when one pair of hands drops, the whole deal is off" {
   expect text(tab, "#purse, #barrow") == "20 | empty"
   expect roped(tab).is_empty() and label(tab, buyer).contains("buys")
 }
+
+test "a refusal gives way to the news that a trader in the loop has gone" {
+  tab = start("Wednesday")
+  buyer = wait_for_trader(tab, "buys")
+  pick(tab, [buyer])
+  tab.click("Shake on it")
+  expect text(tab, "#verdict").starts_with("No deal. You’re")
+  while not label(tab, buyer).contains("resting") { wait(100ms) }
+  expect text(tab, "#verdict").ends_with("hands have dropped.")
+}
+
+test "a trader who hears news while in the loop breaks it, until they're roped in again" {
+  tab = start("Friday")
+  for _ in 0..100 {
+    if tab.is_visible("Drop the rope") { tab.click("Drop the rope") }
+    for key in ["a", "b", "c", "d", "e", "f", "g", "h", "i", "j"] { tab.press(key) }
+    said = List.filled_by(10, seat => label(tab, seat))
+    wait(1s)
+    seat = roped(tab).first_where(it => label(tab, it) != said[it]) else continue
+    if label(tab, seat).contains("resting") or tab.count(css(".broken")) > 1 { continue }
+
+    expect tab.count(css("#seat-{seat} .heard")) == 1
+    expect text(tab, "#verdict") == "{text(tab, "#seat-{seat} .name")}’s signal has changed."
+    pick(tab, [seat, seat])
+    expect tab.count(css(".broken")) == 0
+    expect tab.texts(css(".ticket li span")).has(label(tab, seat))
+    return
+  }
+
+  panic("nobody in the loop changed their price")
+}

@@ -1,6 +1,6 @@
 .trading {
   display: grid;
-  grid-template: "bar bar" auto "hall side" minmax(0, 1fr) / minmax(0, 1fr) clamp(14rem, 24vw, 21rem);
+  grid-template: "bar bar" auto "hall side" minmax(0, 1fr) / minmax(0, 1fr) clamp(17rem, 24vw, 21rem);
   height: 100dvh;
 }
 
