@@ -75,7 +75,7 @@ pub fn Session.tick(edit self) {
 
   // Hands go up before others drop, so that nobody goes straight from one wish to another.
   if @crowd.next_call(@pit, @now) is some((seat, call)) { @pit.raise_hands(seat, call) }
-  @pit.drop_tired_hands(@now)
+  @pit.drop_tired_hands(if @is_over() { Int.max_value() } else { @now })
 }
 
 // Returns why the loop couldn't be closed, or none if it was.

@@ -19,16 +19,17 @@ test "the clock waits for the lesson's deal" (seed: u16) {
   expect session.now == 1 and session.seconds_left() == 90
 }
 
-test "nothing trades after the bell" {
-  var session = Session(:wednesday, 1)
-  for _ in 0..2000 { session.tick() }
-  expect session.now == 1000 and session.is_over()
-
-  var links = Loop()
+test "at the bell the clock stops, every hand drops, and nothing trades" {
+  var session = Session(:wednesday, 1), links = Loop()
+  for _ in 0..999 { session.tick() }
   for seat in 0..deal.seat_count {
     if session.pit.signal(seat) is some(signal) { links[seat] = signal }
   }
 
+  expect not links.is_empty() and not session.is_over()
+  for _ in 0..1000 { session.tick() }
+  expect session.now == 1000 and session.is_over()
+  expect session.pit.traders.all(trader => trader.signal() is none)
   expect session.close(links) == :too_late
 }
 
