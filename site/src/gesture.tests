@@ -81,3 +81,12 @@ test "a drag that's interrupted by a pause closes nothing" {
   tab.pointer_up()
   expect roped(tab) == [2, 8] and text(tab, "#purse") == "20"
 }
+
+test "the rope's loose end follows the pointer" {
+  tab = start("Monday")
+  drag_through(tab, [8])
+  pit = tab.bounding_box(css(".pit"))
+  tab.point_at(css(".pit"), pit.width * 0.75, pit.height * 0.5)
+  path = tab.attribute(css(".rope .hemp"), "d") else ""
+  expect path.replace("-0", "0") == "M-365 -215 L290 0"
+}

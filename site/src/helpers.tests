@@ -72,3 +72,23 @@ pub fn trade_through_monday(tab: BrowserTab) -> Int {
   wait(2s)
   profit
 }
+
+// Waits for a seller whom the purse can pay, buys their lot, and returns how many turnips it had.
+pub fn buy_a_lot(tab: BrowserTab, season: Str) -> Int {
+  purse = text(tab, "#purse").to_int() else panic("the purse is a number")
+  for _ in 0..70 {
+    for seat in 0..10 {
+      if order(label(tab, seat)) is some(("sells", lot, cost))
+          and lot.ends_with(season)
+          and cost <= purse {
+        pick(tab, [seat])
+        tab.click("Shake on it")
+        return lot.cut(' ').0.to_int() else panic("a lot begins with its count")
+      }
+    }
+
+    wait(1s)
+  }
+
+  panic("nobody sold any that cheaply")
+}

@@ -1,5 +1,7 @@
 import test_tabs { css, wait }
-import ./helpers { pick, start, text, trade_through_monday, wait_for_trader }
+import ./helpers {
+  buy_a_lot, pick, start, text, trade_a_pair, trade_through_monday, wait_for_trader,
+}
 
 with test_tabs
 
@@ -45,4 +47,29 @@ test "the advice says what stands between the broker and the next star" {
   expect advice(:monday, Goods { coins: 60 }) == "A profit of 80 earns the next star."
   expect advice(:monday, Goods { coins: 200, spring: 1 }).contains("empty barrow")
   expect advice(:monday, Goods { coins: 200 }).contains("for years")
+}
+
+test "the barrow and the pile keep the seasons apart" {
+  tab = start("Tuesday")
+  pick(tab, [8, 0, 3])
+  tab.click("Shake on it")
+  autumn = buy_a_lot(tab, "autumn")
+  spring = buy_a_lot(tab, "spring")
+  expect text(tab, "#barrow > *") == "{spring} spring | {autumn} autumn"
+  wait(92s)
+  expect tab.count(css(".pile [data-season=spring]")) == spring
+  expect tab.count(css(".pile [data-season=autumn]")) == autumn
+  expect text(tab, "h1") == "A delivery of {spring + autumn} turnips"
+}
+
+test "the first star lights in the bar as the profit reaches 40" {
+  tab = start("Monday")
+  var profit = 0
+  while profit < 40 {
+    expect text(tab, "#goal, .bar .stars") == "{40 - profit} to go | ☆☆☆"
+    profit += trade_a_pair(tab)
+    wait(1s)
+  }
+
+  expect text(tab, "#goal, .bar .stars") == "{80 - profit} to go | ★☆☆"
 }

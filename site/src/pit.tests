@@ -1,5 +1,5 @@
 import test_tabs { BrowserTab, css, wait }
-import ./helpers { label, start, text }
+import ./helpers { label, pick, start, text }
 
 with test_tabs
 
@@ -49,4 +49,20 @@ test "the clock counts down to the bell" {
   expect text(tab, "#clock, #purse, #goal, #barrow") == "1:40 | 20 | 60 to go | empty"
   wait(41s)
   expect text(tab, "#clock") == "0:59"
+}
+
+test "a trader's patience runs down, warns when it's low, and ends as their hands drop" {
+  tab = start("Monday")
+  pick(tab, [8])
+  tab.click("Shake on it")
+
+  // Cora has 22 seconds, and a full bar is 170 wide.
+  wait(5500ms)
+  expect tab.attribute(css("#seat-2 .patience"), "width") == "127.5"
+  expect tab.count(css("#seat-2 .tiring")) == 0
+  wait(16400ms)
+  expect tab.attribute(css("#seat-2 .patience"), "width") == "0.8"
+  expect tab.count(css("#seat-2 .tiring")) == 1
+  wait(100ms)
+  expect label(tab, 2) == "Cora is resting"
 }
