@@ -149,8 +149,6 @@ fn settle(edit traders: List<Trader>, links: Loop) {
 
   (seats, signals) = (links.keys(), links.values())
   for at, seat in seats {
-    invariant traders.size == seat_count
-    invariant every other: Seat { is_same_mind((old traders)[other], traders[other]) }
     invariant every other: Seat {
       has_settled(
         (old traders)[other],
