@@ -59,7 +59,8 @@ and not by people playing.
 - You start each day with 20 coins. A lot is traded whole, and a loop may have just one trader.
 - Spare turnips go in your barrow, and a later loop can use them. You can't sell what you don't have.
 - A loop that cancels out exactly earns a bounty of a coin for each pair of traders in it.
-- A changed price breaks a loop even if the change is in your favor. Rope that trader in again.
+- A changed price breaks a loop even if the change is in your favor. Let that trader go, and rope
+  them in again.
 - A swapper names no price, and backs out on hearing that what they offer has become dearer.
 - At the bell each leftover turnip costs a coin to cart, and having any limits you to one star.
 - The browser keeps each day's best and the two settings. A reload ends the day that's being played.

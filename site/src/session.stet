@@ -6,6 +6,7 @@ import ./deal { Loop, Seat }
 import ./lesson
 import ./market { Market, Refusal, has_same_goods }
 import ./newsboy { Round }
+import ./promises { has_settled, is_fair }
 
 pub data Deal { links: Loop, closed_at: Int }
 
@@ -82,6 +83,22 @@ pub fn Session.tick(edit self) {
 pub fn Session.close(edit self, links: Loop) -> Refusal? {
   claim if result is not none { identical(self, old self) }
   claim (result is none) == (not (old self).is_over() and market.can_close(old @pit, links))
+
+  // The page only has a session, so the market's promises are repeated for what it calls.
+  claim every seat: Seat {
+    (was, trader) = ((old @pit).traders[seat], @pit.traders[seat])
+    result is not none
+      or (has_settled(was, trader, links.get(seat))
+        and trader.keenness == was.keenness
+        and trader.opinion
+          == if deal.is_witness(links, seat) {
+            was.opinion.after_deal(links.values())
+          } else {
+            was.opinion
+          })
+  }
+
+  claim every seat: Seat { is_fair((old @pit).traders[seat], @pit.traders[seat]) }
 
   if @is_over() { return :too_late }
   @pit.close(links) catch reason { return reason }
