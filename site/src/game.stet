@@ -1,6 +1,6 @@
 // The state of play: which day is being traded, and how far it has got.
 import ./day { Day, ticks_a_second }
-import ./deal { Loop, Seat }
+import ./deal { Seat }
 import ./memory
 import ./reckoning
 import ./session { Session }
@@ -12,19 +12,17 @@ pub type Phase = front | trading | paused | bell | home
 pub var phase = Phase.front
 pub var current = Session(:monday, 0)
 
-// The loop that's being drawn. Nothing is traded until it's closed.
-pub var links = Loop()
-
 // What came of the last try at closing a loop, until the loop is next changed.
 pub var notice = ""
 
+pub live links = @current.links
 pub live refusal = @current.pit.refusal(@links)
 pub live proceeds = deal.proceeds(@links)
 
 pub fn begin(today: Day) {
   @current = Session(today, Random.below(1_000_000_000))
   @phase = :trading
-  drop_rope()
+  @notice = ""
 }
 
 pub fn leave() { @phase = :front }
@@ -38,14 +36,13 @@ pub fn resume() {
 }
 
 pub fn rope_in(seat: Seat) {
-  if @phase != :trading or @links.has(seat) { return }
-  @links[seat] = @current.pit.signal(seat) else return
+  if @phase != :trading or not @current.rope_in(seat) { return }
   @notice = ""
   sound.pluck(@links.size - 1)
 }
 
 pub fn let_go(seat: Seat) {
-  @links.retain((other, _) => other != seat)
+  @current.let_go(seat)
   @notice = ""
 }
 
@@ -54,7 +51,7 @@ pub fn toggle(seat: Seat) {
 }
 
 pub fn drop_rope() {
-  @links = Loop()
+  @current.drop_rope()
   @notice = ""
 }
 
@@ -65,17 +62,13 @@ pub fn is_stale(seat: Seat) -> Bool {
 
 pub fn shake() {
   if @phase != :trading or @links.is_empty() { return }
-  gained = copy @proceeds
-  reason = @current.close(@links) else {
-    sound.coins(@links.size)
-    drop_rope()
+  (gained, trader_count) = (copy @proceeds, @links.size)
+  reason = @current.close() else {
+    sound.coins(trader_count)
     @notice = words.done(gained)
     return
   }
 
-  // A loop that's only short of something can be mended. One that has lost a trader is dropped
-  // whole, so that a second press can't close what's left of it.
-  if reason is :changed(_) { drop_rope() }
   sound.thud()
   @notice = "No deal. {words.refusal(reason, @current.pit)}"
 }

@@ -37,7 +37,8 @@ fn play(today: Day, seed: Int, seconds_a_look: Int) -> Goods {
   var session = Session(today, seed)
   while not session.is_over() {
     if session.now % (seconds_a_look * day.ticks_a_second) == 0 {
-      _ = session.close(best_loop(session))
+      for seat in best_loop(session).keys() { expect session.rope_in(seat) }
+      if not session.links.is_empty() { expect session.close() is none }
     }
 
     session.tick()

@@ -17,9 +17,19 @@ pub type Session {
   // The latest bulletin, which stays here after the newsboy has gone.
   pub readonly round: Round? = none,
   pub readonly deals: List<Deal> = [],
+  // The loop that's being drawn. Nothing is traded until it's closed.
+  pub readonly links: Loop = Loop(),
   crowd: Crowd,
   rng: Rng,
 }
+  // For as long as a trader is in the loop, it holds them to the signal that they were roped in on.
+  claim every method {
+    every seat, signal in old @links { not @links.has(seat) or @links.get(seat) == signal }
+  }
+  // Only the player changes the loop.
+  claim every method except [rope_in, let_go, drop_rope, close] { identical(@links, old @links) }
+  // Drawing it does nothing else.
+  claim every method except [tick, close] { identical(self, Session { ..old self, links: @links }) }
 
 pub fn Session.new(today: Day, seed: Int) -> Session {
   var rng = random.new(seed)
@@ -79,10 +89,46 @@ pub fn Session.tick(edit self) {
   @pit.drop_tired_hands(if @is_over() { Int.max_value() } else { @now })
 }
 
-// Returns why the loop couldn't be closed, or none if it was.
-pub fn Session.close(edit self, links: Loop) -> Refusal? {
-  claim if result is not none { identical(self, old self) }
+// Returns false if the trader is resting, or is in the loop already.
+pub fn Session.rope_in(edit self, seat: Seat) -> Bool {
+  claim result == (not (old @links).has(seat) and @pit.signal(seat) is not none)
+  claim if result { @links.get(seat) == @pit.signal(seat) } else { identical(self, old self) }
+  claim every other: Seat {
+    other == seat or @links.get(other) == (old @links).get(other)
+  }
+
+  if @links.has(seat) { return false }
+  @links[seat] = @pit.signal(seat) else return false
+  true
+}
+
+pub fn Session.let_go(edit self, seat: Seat) {
+  claim not @links.has(seat)
+  claim every other: Seat {
+    other == seat or @links.get(other) == (old @links).get(other)
+  }
+
+  @links.retain((other, _) => other != seat)
+}
+
+pub fn Session.drop_rope(edit self) {
+  claim @links.is_empty()
+
+  @links = Loop()
+}
+
+// Closes the loop that has been drawn. Returns why it couldn't be closed, or none if it was.
+pub fn Session.close(edit self) -> Refusal? {
+  spec links = old @links
   claim (result is none) == (not (old self).is_over() and market.can_close(old @pit, links))
+  claim if result is not none { identical(self, Session { ..old self, links: @links }) }
+
+  // It never leaves part of a loop for a second press to close.
+  claim if result is none | some(:changed(_)) {
+    @links.is_empty()
+  } else {
+    identical(@links, links)
+  }
 
   // The page only has a session, so the market's promises are repeated for what it calls.
   claim every seat: Seat {
@@ -101,7 +147,13 @@ pub fn Session.close(edit self, links: Loop) -> Refusal? {
   claim every seat: Seat { is_fair((old @pit).traders[seat], @pit.traders[seat]) }
 
   if @is_over() { return :too_late }
-  @pit.close(links) catch reason { return reason }
-  @deals.push(Deal { links, closed_at: @now })
+  @pit.close(@links) catch reason {
+    // A loop that's only short of something can be mended. One that has lost a trader can't.
+    if reason is :changed(_) { @links = Loop() }
+    return reason
+  }
+
+  @deals.push(Deal { links: @links, closed_at: @now })
+  @links = Loop()
   none
 }

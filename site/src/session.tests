@@ -1,36 +1,29 @@
 import ./goods { Goods }
 
-fn lesson_loop(session: Session) -> Loop {
-  var links = Loop()
-  for (seat, _) in lesson.steps(session.today) {
-    links[seat] = session.pit.signal(seat) else panic("the lesson's hands are up")
-  }
-
-  links
+fn close_lesson(edit session: Session) {
+  for (seat, _) in lesson.steps(session.today) { expect session.rope_in(seat) }
+  expect session.close() is none
 }
 
 test "the clock waits for the lesson's deal" (seed: u16) {
   var session = Session(:tuesday, seed)
   session.tick()
   expect session.now == 0
-  expect session.close(lesson_loop(session)) is none
+  close_lesson(edit session)
   expect session.pit.broker == Goods { coins: 20 + 21 - 12 + 3 }
   session.tick()
   expect session.now == 1 and session.seconds_left() == 90
 }
 
 test "at the bell the clock stops, every hand drops, and nothing trades" {
-  var session = Session(:wednesday, 1), links = Loop()
+  var session = Session(:wednesday, 1)
   for _ in 0..999 { session.tick() }
-  for seat in 0..deal.seat_count {
-    if session.pit.signal(seat) is some(signal) { links[seat] = signal }
-  }
-
-  expect not links.is_empty() and not session.is_over()
+  for seat in 0..deal.seat_count { _ = session.rope_in(seat) }
+  expect not session.links.is_empty() and not session.is_over()
   for _ in 0..1000 { session.tick() }
   expect session.now == 1000 and session.is_over()
   expect session.pit.traders.all(trader => trader.signal() is none)
-  expect session.close(links) == :too_late
+  expect session.close() == :too_late
 }
 
 test "every bulletin reaches every trader once, before the next one and before the bell" {
@@ -60,4 +53,36 @@ test "a raised signal changes only as the newsboy arrives" {
   }
 
   expect revisions > 0
+}
+
+// Plays Friday with everyone roped in, until the newsboy changes a price. Returns whose it was.
+fn break_a_loop(edit session: Session) -> Seat {
+  while not session.is_over() {
+    session.drop_rope()
+    for seat in 0..deal.seat_count { _ = session.rope_in(seat) }
+    session.tick()
+    for seat, signal in session.links {
+      if session.pit.signal(seat) is some(latest) and latest != signal { return seat }
+    }
+  }
+
+  panic("nobody changed their price")
+}
+
+test "a changed price isn't taken up until its trader is let go and roped in again" {
+  var session = Session(:friday, each(0..4))
+  seat = break_a_loop(edit session)
+  expect not session.rope_in(seat) and session.links.get(seat) != session.pit.signal(seat)
+  session.let_go(seat)
+  expect session.rope_in(seat) and session.links.get(seat) == session.pit.signal(seat)
+}
+
+test "a broken loop is dropped whole, so a second try closes nothing" {
+  var session = Session(:friday, each(0..4))
+  _ = break_a_loop(edit session)
+  before = copy session.pit
+  expect session.links.size >= 2
+  expect session.close() is some(:changed(_))
+  expect session.close() == :nobody
+  expect session.pit == before
 }
