@@ -1,9 +1,23 @@
 // Fingers in the Pit: a game of matching traders in a turnip market.
 import ./front { Front }
 import ./game
+import ./gesture
+import ./handshake { Handshake }
 import ./home { Home }
 import ./keys
+import ./pit
+import ./session { Session }
+import ./ticket { Ticket }
 import ./trading { Trading }
+
+// The loop is changed and closed only by the player, in these few ways. Each of the functions
+// claims to make one move at most, so nothing can alter a loop on the way to closing it.
+claim never uses Session.rope_in except [game.toggle, gesture.press, gesture.move]
+claim never uses Session.let_go except [game.toggle, gesture.release]
+claim never uses Session.drop_rope except [keys.carry_out, Ticket, game.ring_bell]
+claim never uses Session.close except [keys.carry_out, gesture.release, Handshake]
+claim never uses game.toggle except [keys.carry_out, pit.Place]
+claim never uses Session.tick except [game.keep_time]
 
 view Page() {
   <main class="light" on.keydown={keys.press(event)}>

@@ -3,7 +3,7 @@ import ./day { Day, ticks_a_second }
 import ./deal { Seat }
 import ./memory
 import ./reckoning
-import ./session { Session }
+import ./session { Session, moves_made }
 import ./sound
 import ./words
 
@@ -47,6 +47,8 @@ pub fn let_go(seat: Seat) {
 }
 
 pub fn toggle(seat: Seat) {
+  claim moves_made() <= 1
+
   if @links.has(seat) { let_go(seat) } else { rope_in(seat) }
 }
 
@@ -61,6 +63,8 @@ pub fn is_stale(seat: Seat) -> Bool {
 }
 
 pub fn shake() {
+  claim moves_made() <= 1
+
   if @phase != :trading or @links.is_empty() { return }
   (gained, trader_count) = (copy @proceeds, @links.size)
   reason = @current.close() else {

@@ -2,6 +2,7 @@
 import ./deal { Seat }
 import ./game
 import ./screen
+import ./session { moves_made }
 import ./stage { Point }
 
 type Drag {
@@ -25,6 +26,8 @@ fn is_back_at_start() -> Bool {
 }
 
 pub fn press(event: PointerEvent, seat: Seat?) {
+  claim moves_made() <= 1
+
   if event.button != 0 { return }
   @drag = Drag {
     pointer: event.id,
@@ -35,6 +38,8 @@ pub fn press(event: PointerEvent, seat: Seat?) {
 }
 
 pub fn move(event: PointerEvent) {
+  claim moves_made() <= 1
+
   if @drag?.pointer != event.id or event.width <= 0.0 { return }
   at = screen.shape.point_at(event.x / event.width, event.y / event.height)
   if edit @drag is some(held) { held.at = at }
@@ -51,6 +56,8 @@ fn pass_over(seat: Seat?) {
 }
 
 pub fn release(event: PointerEvent) {
+  claim moves_made() <= 1
+
   held = copy @drag else return
   if held.pointer != event.id { return }
   if is_back_at_start() {

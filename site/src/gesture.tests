@@ -1,5 +1,7 @@
-import test_tabs { BrowserTab, css }
-import ./helpers { pick, roped, start, text }
+import test_tabs { BrowserTab, css, wait }
+import ./helpers {
+  label, pick, rope_a_changing_price, roped, start, text, wait_for_cheap_seller, wait_for_trader,
+}
 
 with test_tabs
 
@@ -89,4 +91,81 @@ test "the rope's loose end follows the pointer" {
   tab.point_at(css(".pit"), pit.width * 0.75, pit.height * 0.5)
   path = tab.attribute(css(".rope .hemp"), "d") else ""
   expect path.replace("-0", "0") == "M-365 -215 L290 0"
+}
+
+type Closing = drag | button | enter
+
+// The seller could trade without the other, so a loop that lost its broken link would go through.
+fn expect_no_deal(tab: BrowserTab, broken: Int, how: Closing, why: Str) {
+  seller = wait_for_cheap_seller(tab, broken)
+  offer = label(tab, seller)
+  if how == :drag { drag_through(tab, [broken, seller, broken]) } else { pick(tab, [seller]) }
+  expect roped(tab) == [broken, seller].sorted()
+  match how {
+    :drag => tab.pointer_up()
+    :button => tab.click("Shake on it")
+    :enter => tab.press("enter")
+  }
+
+  tab.press("enter")
+  expect text(tab, "#verdict") == "No deal. {text(tab, "#seat-{broken} .name")}’s {why}."
+  expect text(tab, "#purse, #barrow") == "20 | empty"
+  expect roped(tab).is_empty() and label(tab, seller) == offer
+
+  pick(tab, [seller])
+  tab.click("Shake on it")
+  expect text(tab, "#verdict").starts_with("Deal!")
+}
+
+test "nobody trades once a price has changed, however the loop is closed" {
+  set_time_limit(3m)
+  tab = start("Friday")
+  how = each(Closing.drag, Closing.button, Closing.enter)
+  expect_no_deal(tab, rope_a_changing_price(tab), how, "signal has changed")
+}
+
+test "nobody trades if a drag closes a loop in which hands have dropped" {
+  set_time_limit(3m)
+  tab = start("Friday")
+  buyer = wait_for_trader(tab, "buys")
+  pick(tab, [buyer])
+  while not label(tab, buyer).contains("resting") { wait(500ms) }
+  expect_no_deal(tab, buyer, :drag, "hands have dropped")
+}
+
+test "dragging over a roped trader doesn't take up their new price" {
+  set_time_limit(3m)
+  tab = start("Friday")
+  changed = rope_a_changing_price(tab)
+  agreed = text(tab, "li.stale span")
+  expect agreed != "" and agreed != label(tab, changed)
+
+  // The drag begins on them, crosses them again, and ends across the pit.
+  across = (changed + 5) % 10
+  drag_through(tab, [changed, across, changed, across])
+  tab.pointer_up()
+  expect text(tab, "li.stale span") == agreed and tab.count(css("#seat-{changed} .broken")) == 1
+}
+
+test "only the main button draws" {
+  tab = start("Monday")
+  tab.right_click(css("#seat-8"))
+  expect roped(tab).is_empty()
+  pick(tab, [8])
+  expect roped(tab) == [8]
+}
+
+test "a drag that's cut off, or taken over by a second finger, closes nothing" {
+  tab = start("Monday")
+  tab.finger_down(css("#seat-8"), 95.0, 85.0)
+  for seat in [2, 8] { tab.finger_move(css("#seat-{seat}"), 95.0, 85.0) }
+  if each(false, true) {
+    tab.cancel_touch()
+  } else {
+    tab.finger_down(css("#seat-5"), 95.0, 85.0, finger: 2)
+    tab.finger_up()
+    tab.finger_up(finger: 2)
+  }
+
+  expect roped(tab) == [2, 8] and text(tab, "#purse") == "20"
 }

@@ -73,6 +73,42 @@ pub fn trade_through_monday(tab: BrowserTab) -> Int {
   profit
 }
 
+// Waits for a seller whom the opening purse can pay, and returns their seat.
+pub fn wait_for_cheap_seller(tab: BrowserTab, other_than: Int) -> Int {
+  for _ in 0..30 {
+    for seat in 0..10 {
+      if seat == other_than { continue }
+      if order(label(tab, seat)) is some(("sells", _, cost)) and cost <= 20 { return seat }
+    }
+
+    wait(1s)
+  }
+
+  panic("nobody sold anything that cheaply")
+}
+
+// Leaves one trader in the loop, whose price the news has just changed, and returns their seat.
+pub fn rope_a_changing_price(tab: BrowserTab) -> Int {
+  for _ in 0..200 {
+    if tab.count(css(".newsboy")) == 0 {
+      wait(1s)
+      continue
+    }
+
+    for key in ["escape", "a", "b", "c", "d", "e", "f", "g", "h", "i", "j"] { tab.press(key) }
+    wait(1400ms)
+    seats = roped(tab)
+    changed = seats.first_where(
+      seat => tab.count(css("#seat-{seat} .broken")) == 1 and order(label(tab, seat)) is not none
+    ) else continue
+
+    pick(tab, seats.filter(seat => seat != changed))
+    return changed
+  }
+
+  panic("nobody in the loop changed their price")
+}
+
 // Waits for a seller whom the purse can pay, buys their lot, and returns how many turnips it had.
 pub fn buy_a_lot(tab: BrowserTab, season: Str) -> Int {
   purse = text(tab, "#purse").to_int() else panic("the purse is a number")

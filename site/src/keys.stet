@@ -3,6 +3,7 @@ import widgets/shortcuts { Command }
 import ./cast
 import ./deal { Seat, seat_count }
 import ./game
+import ./session { moves_made }
 
 pub type Action = rope(Seat) | shake | drop_rope | pause
 
@@ -26,7 +27,12 @@ var listener = shortcuts.Listener()
 
 pub fn press(event: KeyEvent) {
   if game.phase != :trading or event.repeat { return }
-  chosen = @listener.press(event, commands) else return
+  if @listener.press(event, commands) is some(chosen) { carry_out(chosen) }
+}
+
+fn carry_out(chosen: Action) {
+  claim moves_made() <= 1
+
   match chosen {
     :rope(seat) => {
       game.toggle(seat)

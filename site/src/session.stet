@@ -157,3 +157,11 @@ pub fn Session.close(edit self) -> Refusal? {
   @links = Loop()
   none
 }
+
+// How many times the function whose claim this is in has changed the loop, or tried to close it.
+pub spec fn moves_made() -> Int {
+  Session.rope_in.calls.size
+    + Session.let_go.calls.size
+    + Session.drop_rope.calls.size
+    + Session.close.calls.size
+}
