@@ -30,6 +30,29 @@ pub type Session {
   claim every method except [rope_in, let_go, drop_rope, close] { identical(@links, old @links) }
   // Drawing it does nothing else.
   claim every method except [tick, close] { identical(self, Session { ..old self, links: @links }) }
+  // The clock stops at the bell, and waits for a lesson only at the opening.
+  claim 0 <= @now <= @today.ticks()
+  claim if @is_in_lesson() { @now == 0 }
+  // The newsboy sets out when a bulletin is due, and has time to get round before the bell.
+  claim if @round is some(round) {
+    round.began_at <= @now
+      and newsboy.is_due(@today, round.began_at)
+      and every seat: Seat { round.began_at < round.reaches(seat) < @today.ticks() }
+  }
+  // Nothing ends his round early, and nobody on it is passed over.
+  claim every method { carries_the_news(old self, self) }
+
+// Each trader who had yet to hear the news is either still waiting for it, or has just taken it in.
+spec fn carries_the_news(was: Session, session: Session) -> Bool {
+  round = was.round else return true
+  every seat: Seat {
+    round.reaches(seat) <= was.now
+      or (session.round == round
+        and (session.now < round.reaches(seat)
+          or session.pit.traders[seat].opinion
+            == was.pit.traders[seat].opinion.after_news(round.news)))
+  }
+}
 
 pub fn Session.new(today: Day, seed: Int) -> Session {
   var rng = random.new(seed)
@@ -58,6 +81,15 @@ pub fn Session.recent_deal(self) -> Loop? {
 }
 
 pub fn Session.tick(edit self) {
+  spec is_waiting = (old self).is_over() or (old self).is_in_lesson()
+  claim if is_waiting { identical(self, old self) } else { @now == old @now + 1 }
+  claim @today == old @today and @deals == old @deals
+  claim if not is_waiting and newsboy.is_due(@today, @now) {
+    @round?.began_at == @now
+  } else {
+    @round == old @round
+  }
+
   // Time moves no goods, and changes no mind but that of the trader whom the newsboy has just
   // reached.
   claim has_same_goods(old @pit, @pit)
@@ -122,6 +154,7 @@ pub fn Session.close(edit self) -> Refusal? {
   spec links = old @links
   claim (result is none) == (not (old self).is_over() and market.can_close(old @pit, links))
   claim if result is not none { identical(self, Session { ..old self, links: @links }) }
+  claim @today == old @today and @now == old @now and @round == old @round
 
   // It never leaves part of a loop for a second press to close.
   claim if result is none | some(:changed(_)) {

@@ -86,3 +86,34 @@ test "a broken loop is dropped whole, so a second try closes nothing" {
   expect session.close() == :nobody
   expect session.pit == before
 }
+
+// Deals with the first trader who can be dealt with alone. Returns false if there's nobody.
+fn close_any_deal(edit session: Session) -> Bool {
+  for seat in 0..deal.seat_count {
+    session.drop_rope()
+    if session.rope_in(seat) and session.close() is none { return true }
+  }
+
+  false
+}
+
+test "deals that are made during his rounds don't keep the news from anyone" {
+  today = each(Day.monday, Day.tuesday, Day.wednesday, Day.thursday, Day.friday)
+  var session = Session(today, each(0..4)), visits = List.filled(deal.seat_count, 0)
+  if session.is_in_lesson() { close_lesson(edit session) }
+  var deals = 0
+  while not session.is_over() {
+    if session.spreading() is not none and close_any_deal(edit session) { deals += 1 }
+    before = copy session.pit.traders
+    session.tick()
+    round = session.round else continue
+    seat = round.listener(session.now) else continue
+    (season, shift) = (round.news.season, round.news.shift)
+    expect session.pit.traders[seat].opinion.worth(season)
+      == (before[seat].opinion.worth(season) + shift).clamp(1, 9)
+    visits[seat] += 1
+  }
+
+  expect deals > 0
+  expect visits == List.filled(deal.seat_count, today.bulletins)
+}
