@@ -1,5 +1,6 @@
 // The words in which the market's claims are written. Nothing here runs.
 import ./goods { Good, Season }
+import ./opinion { News }
 import ./signal { Lot, Signal }
 import ./trader { Trader }
 
@@ -42,4 +43,9 @@ spec fn has_at_least(was: Trader, now: Trader, wanted: Lot?, offered: Lot?) -> B
 
 spec fn count_in(lot: Lot?, season: Season) -> Int {
   if lot is some(it) and it.season == season { it.count } else { 0 }
+}
+
+// The trader is a swapper, and the news makes what they offer dearer.
+pub spec fn backs_out(trader: Trader, news: News) -> Bool {
+  news.shift > 0 and trader.call?.wish is some(:swap(offered, _)) and offered.season == news.season
 }

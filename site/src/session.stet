@@ -6,7 +6,7 @@ import ./deal { Loop, Seat }
 import ./lesson
 import ./market { Market, Refusal, has_same_goods }
 import ./newsboy { Round }
-import ./promises { has_settled, is_fair }
+import ./promises { backs_out, has_settled, is_fair }
 
 pub data Deal { links: Loop, closed_at: Int }
 
@@ -108,16 +108,28 @@ pub fn Session.tick(edit self) {
     was is none or signal is none or signal == was or @round?.reaches(seat) == @now
   }
 
+  // They stay up for as long as the patience bar said, unless the bell rings or a swapper backs
+  // out. Then they come down, and don't go straight to another wish.
+  claim is_waiting or every seat: Seat {
+    was = (old @pit).traders[seat]
+    is_put_off =
+      @round is some(round) and round.reaches(seat) == @now and backs_out(was, round.news)
+    if was.call is some(call) {
+      @pit.traders[seat].call
+        == if call.drops_at <= @now or @is_over() or is_put_off { none } else { was.call }
+    }
+  }
+
   if @is_over() or @is_in_lesson() { return }
   @now += 1
   if newsboy.is_due(@today, @now) {
     @round = newsboy.set_out(@today, @pit.traders, @now, edit @rng)
   }
 
-  if @round is some(round) and round.listener(@now) is some(seat) { @pit.tell(seat, round.news) }
-
-  // Hands go up before others drop, so that nobody goes straight from one wish to another.
+  // Hands go up before the news or the time brings any down, so that nobody goes straight from one
+  // wish to another.
   if @crowd.next_call(@pit, @now) is some((seat, call)) { @pit.raise_hands(seat, call) }
+  if @round is some(round) and round.listener(@now) is some(seat) { @pit.tell(seat, round.news) }
   @pit.drop_tired_hands(if @is_over() { Int.max_value() } else { @now })
 }
 

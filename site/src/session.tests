@@ -117,3 +117,13 @@ test "deals that are made during his rounds don't keep the news from anyone" {
   expect deals > 0
   expect visits == List.filled(deal.seat_count, today.bulletins)
 }
+
+// On each of these days, the crowd once gave the swapper a new wish in the same tick.
+test "a swapper who backs out lowers their hands before they wish for anything else" {
+  (seed, now, seat) = each((2, 870, 6), (5, 926, 7), (11, 312, 2))
+  var session = Session(:friday, seed)
+  while session.now < now - 1 { session.tick() }
+  expect session.pit.signal(seat) is some(:swap(_, _))
+  session.tick()
+  expect session.pit.signal(seat) is none
+}
