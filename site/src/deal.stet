@@ -1,5 +1,5 @@
 // A loop drawn through traders, and what it would come to.
-import ./goods { Good, Goods }
+import ./goods { Good, Goods, Season }
 import ./signal { Signal }
 
 // The seats go clockwise round the pit.
@@ -26,12 +26,23 @@ pub fn difference(links: Loop) -> Goods {
 // If the turnips cancel out exactly, the Exchange pays a coin for each pair who shake hands.
 pub fn bounty(links: Loop) -> Int {
   claim result >= 0
+  claim if every season: Season { taken(links, :turnips(season)) == 0 } {
+    2 * result == links.size * (links.size - 1)
+  } else {
+    result == 0
+  }
 
   if difference(links).has_no_turnips() { links.size * (links.size - 1) / 2 } else { 0 }
 }
 
 // All that the broker gains by closing the loop.
-pub fn proceeds(links: Loop) -> Goods { difference(links).plus(Goods { coins: bounty(links) }) }
+pub fn proceeds(links: Loop) -> Goods {
+  claim every good: Good {
+    result.amount(good) + taken(links, good) == if good == :coins { bounty(links) } else { 0 }
+  }
+
+  difference(links).plus(Goods { coins: bounty(links) })
+}
 
 // A deal is seen by those who are in it, and by whoever stands next to one of them.
 pub fn is_witness(links: Loop, seat: Seat) -> Bool {

@@ -74,6 +74,19 @@ pub fn Market.tell(edit self, listener: Seat, news: News) {
 // Says why the loop can't be closed, or returns none if it can.
 pub fn Market.refusal(self, links: Loop) -> Refusal? {
   claim (result is none) == can_close(self, links)
+  claim (result is some(:changed(_))) == is_broken(self, links)
+
+  // What the player is told is true.
+  claim match result {
+    none => true
+    some(:too_late) => false
+    some(:nobody) => links.is_empty()
+    some(:changed(seat)) => links.has(seat) and links.get(seat) != @traders[seat].signal()
+    some(:short_of_turnips(season, count)) =>
+      count > 0 and @broker.turnips(season) + count == deal.taken(links, :turnips(season))
+    some(:short_of_coins(count)) =>
+      count > 0 and @broker.coins + deal.bounty(links) + count == deal.taken(links, :coins)
+  }
 
   if links.is_empty() { return :nobody }
   for seat, signal in links {
@@ -86,6 +99,10 @@ pub fn Market.refusal(self, links: Loop) -> Refusal? {
   if left.winter < 0 { return :short_of_turnips(:winter, -left.winter) }
   if left.coins < 0 { return :short_of_coins(-left.coins) }
   none
+}
+
+pub spec fn is_broken(market: Market, links: Loop) -> Bool {
+  any seat, signal in links { market.traders[seat].signal() != signal }
 }
 
 // Everyone is still making the signal that they were roped in on, and the broker can make up

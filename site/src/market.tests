@@ -88,3 +88,23 @@ test "a deal is seen from the next seat on each side, and no further" {
   market.close(loop_through(market, [0]))
   expect market.traders.map(it => Int(it.opinion.spring)) == [5, 5, 6, 6, 6, 6, 6, 6, 6, 5]
 }
+
+test "the bounty is what the handbook says: 1 for two traders, 3 for three, 6 for four, 10 for five" {
+  (buyers, bounty) = each((1, 1), (2, 3), (3, 6), (4, 10), (9, 45))
+  wishes = List.filled_by(
+    buyers + 1,
+    seat => (Int(seat), if seat == 0 { Wish.sell(spring(buyers)) } else { Wish.buy(spring(1)) }),
+  )
+  var market = market_with(wishes)
+  market.close(loop_through(market, wishes.map(it => it.0)))
+  expect market.broker == Goods { coins: 20 + buyers * (7 - 5) + bounty }
+}
+
+test "winter turnips are counted apart from the others" {
+  two_winter = Lot { count: 2, season: :winter }
+  var market = market_with([(0, :sell(two_winter)), (4, :buy(two_winter)), (7, :buy(autumn(2)))])
+  expect market.close(loop_through(market, [4])) fails Refusal.short_of_turnips(:winter, 2)
+  expect market.close(loop_through(market, [0, 7])) fails Refusal.short_of_turnips(:autumn, 2)
+  market.close(loop_through(market, [0]))
+  expect market.broker == Goods { coins: 20 - 8, winter: 2 }
+}

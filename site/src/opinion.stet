@@ -49,6 +49,19 @@ pub fn Opinion.after_deal(self, seen: [Signal]) -> Opinion {
       or any signal in seen { signal.price_of(season) is not none }
   }
 
+  // Nobody comes away thinking a season dearer, or cheaper, than every price that they saw for it.
+  claim every season: Season {
+    result.worth(season) <= @worth(season) or any signal in seen {
+      signal.price_of(season) is some(price) and price >= result.worth(season)
+    }
+  }
+
+  claim every season: Season {
+    result.worth(season) >= @worth(season) or any signal in seen {
+      signal.price_of(season) is some(price) and price <= result.worth(season)
+    }
+  }
+
   Opinion {
     spring: @drawn_toward(seen, :spring),
     autumn: @drawn_toward(seen, :autumn),

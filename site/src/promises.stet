@@ -41,7 +41,7 @@ spec fn has_at_least(was: Trader, now: Trader, wanted: Lot?, offered: Lot?) -> B
   }
 }
 
-spec fn count_in(lot: Lot?, season: Season) -> Int {
+pub spec fn count_in(lot: Lot?, season: Season) -> Int {
   if lot is some(it) and it.season == season { it.count } else { 0 }
 }
 

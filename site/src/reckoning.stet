@@ -10,7 +10,11 @@ pub type Stars = Int where 0 <= it <= 3
 
 pub fn carting(broker: Goods) -> Int { cartage * broker.all_turnips() }
 
-pub fn profit(broker: Goods) -> Int { broker.coins - opening_purse - carting(broker) }
+pub fn profit(broker: Goods) -> Int {
+  claim result == broker.coins - 20 - broker.spring - broker.autumn - broker.winter
+
+  broker.coins - opening_purse - carting(broker)
+}
 
 // The profit that each of the three stars takes.
 pub fn targets(today: Day) -> List<Int> { [today.goal / 2, today.goal, today.goal * 3 / 2] }

@@ -175,6 +175,16 @@ pub fn Session.close(edit self) -> Refusal? {
     identical(@links, links)
   }
 
+  claim if not (old self).is_over() and market.is_broken(old @pit, links) {
+    result is some(:changed(_))
+  }
+
+  // The broker gets what the ticket said, and the deal is written down as it was drawn.
+  claim if result is none {
+    @pit.broker == (old @pit).broker.plus(deal.proceeds(links))
+      and @deals == old @deals + [Deal { links, closed_at: @now }]
+  }
+
   // The page only has a session, so the market's promises are repeated for what it calls.
   claim every seat: Seat {
     (was, trader) = ((old @pit).traders[seat], @pit.traders[seat])

@@ -1,5 +1,6 @@
 // What a trader's hands can say, and the finger code that they say it in.
 import ./goods { Goods, Season }
+import ./promises { count_in }
 
 // Every amount and every price has to fit on one hand.
 pub type Digit = Int where 1 <= it <= 9
@@ -14,6 +15,20 @@ pub type Signal =
 
 // What the trader gains if the signal is taken up. Whatever they hand over is negative.
 pub fn Signal.gain(self) -> Goods {
+  claim result.amount(:coins) == match self {
+    :buy(lot, price) => -lot.count * price
+    :sell(lot, price) => lot.count * price
+    :swap(_, _) => 0
+  }
+
+  claim every season: Season {
+    result.amount(:turnips(season)) == match self {
+      :buy(lot, _) => count_in(lot, season)
+      :sell(lot, _) => -count_in(lot, season)
+      :swap(gives, wants) => count_in(wants, season) - count_in(gives, season)
+    }
+  }
+
   match self {
     :buy(lot, price) => Goods { ..lot.goods(), coins: -(lot.count * price) }
     :sell(lot, price) => Goods { coins: lot.count * price }.minus(lot.goods())
@@ -22,6 +37,9 @@ pub fn Signal.gain(self) -> Goods {
 }
 
 pub fn Signal.price_of(self, season: Season) -> Digit? {
+  claim (result is not none) == (self is not :swap(_, _) and @gain().turnips(season) != 0)
+  claim if result is some(price) { @gain().coins == -price * @gain().turnips(season) }
+
   match self {
     :buy(lot, price) | :sell(lot, price) if lot.season == season => price
     else => none

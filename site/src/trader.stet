@@ -25,6 +25,16 @@ pub data Trader {
 
 // Returns none while their hands are down.
 pub fn Trader.signal(self) -> Signal? {
+  // The hands show the wish, at a price that gives away no more than the trader's keenness.
+  claim match result {
+    none => @call is none
+    some(:buy(lot, price)) =>
+      @call?.wish == Wish.buy(lot) and 0 <= price - @opinion.worth(lot.season) <= @keenness
+    some(:sell(lot, price)) =>
+      @call?.wish == Wish.sell(lot) and 0 <= @opinion.worth(lot.season) - price <= @keenness
+    some(:swap(gives, wants)) => @call?.wish == Wish.swap(gives, wants)
+  }
+
   call = try @call
   match call.wish {
     :buy(lot) => Signal.buy(lot, min(@opinion.worth(lot.season) + @keenness, 9))
