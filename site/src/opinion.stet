@@ -17,6 +17,11 @@ pub table News | season: Season | shift: Int | headline: Str {
   sheep        | :winter        | -2         | "Even sheep tired of winter turnips"
 }
 
+// The news leans neither way: each story has one that undoes it.
+claim every news: News {
+  news.shift != 0 and any other: News { other.season == news.season and other.shift == -news.shift }
+}
+
 pub data Opinion { spring: Digit, autumn: Digit, winter: Digit }
 
 pub fn Opinion.worth(self, season: Season) -> Digit {
