@@ -11,11 +11,7 @@
   --paper: #f8eed8;
   --faded: #6f5a52;
   --gold: #f4c453;
-
-  --spring: #62cf9a;
-  --autumn: #f7923a;
-  --winter: #93c2fa;
-  --price: #fffdf6;
+  --warning: #f7923a;
 
   --buy: #1f3f73;
   --sell: #f8eed8;

@@ -21,11 +21,7 @@ h2 { margin-bottom: 0.45rem; border-bottom: 3px double; font: italic 700 1.05rem
 .leg.arm { animation: none; }
 text { fill: var(--ink); stroke: none; font: 800 16px var(--font-heading); text-anchor: middle; }
 
-[data-season="spring"] { fill: var(--spring); }
-[data-season="autumn"] { fill: var(--autumn); }
-[data-season="winter"] { fill: var(--winter); }
 .heard path { fill: var(--ink); stroke: none; }
-.heard .down { scale: 1 -1; }
 
 @keyframes print { from { scale: 1.25; opacity: 0; } }
 @keyframes bob { to { translate: 0 -4px; } }

@@ -1,4 +1,5 @@
 // The news as the player sees it: the headline, and the boy who carries it round.
+import ./colors
 import ./game
 import ./newsboy { Round }
 import ./screen
@@ -47,10 +48,10 @@ pub view Newsboy(round: Round) {
 
 // These two are shown over a trader who has just heard the news, or just seen a deal.
 pub view Heard(round: Round) {
-  <g class="mark heard" data-season={round.news.season.name} transform="translate(-38 -78)">
-    <circle r="15"/>
+  <g class="mark heard" transform="translate(-38 -78)">
+    <circle r="15" fill={colors.of(round.news.season)}/>
     <path
-      class={if round.news.shift > 0 { "up" } else { "down" }}
+      transform="scale(1 {if round.news.shift > 0 { 1 } else { -1 }})"
       d="M0 -9 L8 1 H3 V8 H-3 V1 H-8 Z"
     />
   </g>

@@ -1,5 +1,5 @@
 import test_tabs { BrowserTab, css, wait }
-import ./helpers { label, pick, start, text }
+import ./helpers { colored, label, pick, start, text }
 import ./opinion { News }
 import ./stage { Stage }
 
@@ -7,6 +7,11 @@ with test_tabs
 
 fn seats_with(tab: BrowserTab, mark: Str) -> List<Int> {
   List.filled_by(10, seat => Int(seat)).filter(seat => tab.count(css("#seat-{seat} {mark}")) == 1)
+}
+
+// The arrow is drawn pointing up, and is turned over to point down.
+fn arrow(direction: Str) -> Text {
+  "[transform='scale(1 {if direction == "up" { 1 } else { -1 }})']"
 }
 
 fn price(said: Str) -> Int? { said.cut_text(" at ").1?.to_int() }
@@ -27,7 +32,7 @@ test "the newsboy stops at each trader in turn, and their price moves as the hea
     wait(1300ms)
     (knew, said) = (seats_with(tab, ".heard"), List.filled_by(10, seat => label(tab, seat)))
     wait(100ms)
-    expect tab.count(css(".heard .{direction}")) == heard
+    expect tab.count(css(".heard {arrow(direction)}")) == heard
     seat = seats_with(tab, ".heard").first_where(it => not knew.has(it)) else panic("nobody heard")
     at = Stage.wide.seat(seat).scaled(0.5)
     expect (tab.attribute(css(".newsboy"), "style") else "").contains("({at.x}px, {at.y}px)")
@@ -46,14 +51,40 @@ test "the newsboy stops at each trader in turn, and their price moves as the hea
   expect tab.count(css(".newsboy, .heard")) == 0 and text(tab, ".headline") == news.headline
 }
 
+test "those who have heard are marked with the story's season and direction, whichever it is" {
+  set_time_limit(3m)
+  tab = start("Friday")
+  var seen = Set<(Text, Text)>()
+  for _ in 0..8 {
+    // A bulletin comes every twenty seconds, and five seconds later he has reached three traders.
+    wait(5s)
+    for _ in 0..5 {
+      wait(20s)
+      news = News.all.first_where(it => it.headline == text(tab, ".headline")) else panic("no news")
+      (season, direction) = (news.season.name, if news.shift > 0 { "up" } else { "down" })
+      expect text(tab, ".effect")
+        == "Those who hear it mark {season} {direction} {news.shift.abs()}."
+      expect tab.count(css(".heard")) == 3
+      expect tab.count(css(".heard {colored(season)}")) == 3
+      expect tab.count(css(".heard {arrow(direction)}")) == 3
+      seen.add((season, direction))
+      if seen.size == 6 { return }
+    }
+
+    for button in ["Pause", "Give up the day", "Trade on Friday"] { tab.click(button) }
+  }
+
+  panic("some season never had news of both kinds")
+}
+
 test "a deal sends its turnips flying, and is seen by the neighbors of those in it" {
   tab = start("Tuesday")
   pick(tab, [8, 0, 3])
   tab.click("Shake on it")
   expect seats_with(tab, ".saw") == [1, 2, 4, 7, 9]
   expect text(tab, ".gain") == "+12"
-  expect tab.count(css(".outward [data-season=autumn]")) == 4
-  expect tab.count(css(".outward [data-season=spring]")) == 3
+  expect tab.count(css(".outward {colored("autumn")}")) == 4
+  expect tab.count(css(".outward {colored("spring")}")) == 3
   wait(2s)
   expect tab.count(css(".saw, .gain")) == 0
 }

@@ -1,4 +1,5 @@
 // The steps of the pit, and the turnip that's its emblem.
+import ./colors
 import ./goods { Season }
 import ./stage { Stage }
 
@@ -25,7 +26,7 @@ const steps: List<(F64, Literal)> = [
 
 // The middle of its bulb is at (0, 0), and the bulb is 40 wide. One with no season is purple.
 pub view Turnip(season: Season? = none) {
-  <g class="turnip" data-season={season?.name}>
+  <g class="turnip">
     <path
       class="leaves"
       d="M0 -14 Q-20 -22 -15 -39 Q-3 -35 0 -14 Q20 -22 15 -39 Q3 -35 0 -14 Q-10 -32 0 -46 Q10 -32 0 -14 Z"
@@ -35,7 +36,7 @@ pub view Turnip(season: Season? = none) {
       d="M0 -17 C26 -17 26 12 6 18 Q2 20 0 28 Q-2 20 -6 18 C-26 12 -26 -17 0 -17 Z"
     />
     <path
-      class="shoulder"
+      fill={if season is some(it) { colors.of(it) } else { "#b5478b" }}
       d="M0 -17 C14 -17 21 -8 20 1 Q10 7 0 3 Q-10 7 -20 1 C-21 -8 -14 -17 0 -17 Z"
     />
   </g>

@@ -23,5 +23,12 @@ test "each hand on the code card shows its own number" {
     hand = ".code li:nth-child({number})"
     expect text(tab, hand) == "{number}"
     expect tab.count(css("{hand} .finger.up")) + 5 * tab.count(css("{hand} .thumb.up")) == number
+
+    // A folded finger is only a knuckle, and each of the others is drawn longer.
+    for finger in 1..=4 {
+      height = tab.attribute(css("{hand} .finger:nth-child({finger})"), "height")?.to_int()
+        else panic("a finger has a height")
+      expect if finger <= number % 5 { height > 40 } else { height < 20 }
+    }
   }
 }

@@ -1,7 +1,4 @@
-.hand { fill: var(--price); stroke: var(--ink); stroke-width: 2.5; stroke-linejoin: round; }
-[data-glove="spring"] { fill: var(--spring); }
-[data-glove="autumn"] { fill: var(--autumn); }
-[data-glove="winter"] { fill: var(--winter); }
+.hand { stroke: var(--ink); stroke-width: 2.5; stroke-linejoin: round; }
 .cuff { fill: var(--paper); }
 .emblem { fill: none; stroke-width: 2.2; stroke-linecap: round; }
 

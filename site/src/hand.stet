@@ -1,4 +1,5 @@
 // A gloved hand that shows a number. Its wrist is at (0, 0).
+import ./colors
 import ./goods { Season }
 import ./signal { Digit, Fingers }
 
@@ -6,7 +7,7 @@ import ./signal { Digit, Fingers }
 pub view Hand(number: Digit, season: Season?, is_left: Bool = false, shows_number: Bool = false) {
   live fingers = Fingers.of(number)
 
-  <g class="hand" data-glove={season?.name else "price"}>
+  <g class="hand" fill={if season is some(it) { colors.of(it) } else { colors.price }}>
     <g transform="scale({if is_left { -1 } else { 1 }} 1)">
       for i, length in [33, 38, 35, 28] key i {
         is_up = i < @fingers.raised

@@ -10,6 +10,15 @@ pub fn start(day_title: Str) -> BrowserTab {
 
 pub fn text(tab: BrowserTab, selector: Str) -> Text { tab.texts(css(selector)).join(" | ") }
 
+// Matches whatever is drawn in a season's color, or in the white of a price.
+pub table colored(meaning: Str) -> Str {
+  "spring" => "[fill='#62cf9a']"
+  "autumn" => "[fill='#f7923a']"
+  "winter" => "[fill='#93c2fa']"
+  "price" => "[fill='#fffdf6']"
+  else => panic("no color means that")
+}
+
 // What a screen reader would say of the trader, such as "Ida sells 3 spring at 5".
 pub fn label(tab: BrowserTab, seat: Int) -> Text {
   tab.attribute(css("#seat-{seat}"), "aria-label") else panic("every seat has a label")

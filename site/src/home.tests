@@ -1,6 +1,6 @@
 import test_tabs { css, wait }
 import ./helpers {
-  buy_a_lot, pick, start, text, trade_a_pair, trade_through_monday, wait_for_trader,
+  buy_a_lot, colored, pick, start, text, trade_a_pair, trade_through_monday, wait_for_trader,
 }
 
 with test_tabs
@@ -24,7 +24,7 @@ test "each unmatched turnip is delivered, and charged for" {
   tab.click("Shake on it")
   wait(92s)
   expect text(tab, "h1") == "A delivery of 4 turnips"
-  expect tab.count(css(".pile .turnip")) == 4 and tab.count(css(".pile [data-season=autumn]")) == 4
+  expect tab.count(css(".pile .turnip")) == 4 and tab.count(css(".pile {colored("autumn")}")) == 4
   expect text(tab, ".account dt")
     == "Purse after 1 deal | What you came with | Carting 4 autumn | Profit"
   expect text(tab, ".account dd") == "8 | −20 | −4 | −16"
@@ -56,9 +56,11 @@ test "the barrow and the pile keep the seasons apart" {
   autumn = buy_a_lot(tab, "autumn")
   spring = buy_a_lot(tab, "spring")
   expect text(tab, "#barrow > *") == "{spring} spring | {autumn} autumn"
+  expect tab.count(css("#barrow > :first-child {colored("spring")}")) == 1
+  expect tab.count(css("#barrow > :last-child {colored("autumn")}")) == 1
   wait(92s)
-  expect tab.count(css(".pile [data-season=spring]")) == spring
-  expect tab.count(css(".pile [data-season=autumn]")) == autumn
+  expect tab.count(css(".pile {colored("spring")}")) == spring
+  expect tab.count(css(".pile {colored("autumn")}")) == autumn
   expect text(tab, "h1") == "A delivery of {spring + autumn} turnips"
 }
 

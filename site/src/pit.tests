@@ -1,12 +1,20 @@
 import test_tabs { BrowserTab, css, wait }
-import ./helpers { label, pick, start, text }
+import ./helpers { colored, label, pick, start, text }
 
 with test_tabs
 
-// Reads a hand as a player would, by its fingers and its glove.
+// The first strokes of the sprout, the leaf, the snowflake and the coin.
+const emblems: List<(Text, Text)> = [
+  ("spring", "M0 10 V0 "), ("autumn", "M-9 9 L3 -3 "), ("winter", "M0 -10 V10 "),
+  ("price", "M-9 0 a9 9 "),
+]
+
+// Reads a hand as a player would, by its fingers and its glove's color.
 fn read_hand(tab: BrowserTab, arm: Str) -> (Int, Text) {
   number = tab.count(css("{arm} .finger.up")) + 5 * tab.count(css("{arm} .thumb.up"))
-  (number, tab.attribute(css("{arm} .hand"), "data-glove") else "")
+  glove = emblems.first_where(it => tab.count(css("{arm} .hand{colored(it.0)}")) == 1)
+    else panic("the glove's color means nothing")
+  (number, glove.0)
 }
 
 fn read_trader(tab: BrowserTab, seat: Int) -> Text {
@@ -42,6 +50,21 @@ test "on a loud day the fingers alone say what each trader wants" {
       expect label(tab, seat) == "{text(tab, "#seat-{seat} .name")} {read_trader(tab, seat)}"
     }
   }
+}
+
+test "on a loud day every glove has the emblem that goes with its color" {
+  tab = start("Friday")
+  var seen = Set<Text>()
+  for _ in 0..4 {
+    wait(13s)
+    for (meaning, strokes) in emblems {
+      gloves = ".pit .hand{colored(meaning)}"
+      expect tab.count(css("{gloves} .emblem[d^='{strokes}']")) == tab.count(css(gloves))
+      if tab.count(css(gloves)) > 0 { seen.add(meaning) }
+    }
+  }
+
+  expect seen.size == 4
 }
 
 test "the clock counts down to the bell" {
