@@ -33,3 +33,25 @@ test "hands go up until the pit is as crowded as the day allows" (seed: u16, tod
 
   expect pit.traders.count(trader => trader.call is not none) == today.crowding
 }
+
+test "swappers arrive on Tuesday and winter turnips on Thursday, and nobody is too hasty" {
+  today = each(Day.monday, Day.tuesday, Day.wednesday, Day.thursday, Day.friday)
+  var rng = random.new(1)
+  pit = Market(gather(edit rng))
+  var crowd = Crowd(today, 1), lots = List<Lot>(), swaps = 0
+  for now in 0..2000 {
+    (_, call) = crowd.next_call(pit, now) else continue
+    expect call.raised_at == now and call.drops_at - now >= today.patience * 10
+    match call.wish {
+      :buy(lot) | :sell(lot) => lots.push(lot)
+      :swap(gives, wants) => {
+        expect gives.season != wants.season
+        lots.extend([gives, wants])
+        swaps += 1
+      }
+    }
+  }
+
+  expect (swaps > 0) == (today != :monday)
+  expect lots.any(lot => lot.season == :winter) == (today is :thursday | :friday)
+}

@@ -14,6 +14,8 @@ pub table Day | title: Str | seconds: Int | crowding: Int | patience: Int | larg
   friday    | "Friday"    | 120 | 9 | 16 | 8 | 5 | 180
 }
 
+claim every day: Day { 0 < day.seconds <= 120 }
+
 pub table blurb(day: Day) -> Str {
   :monday    => "Buyers and sellers. A gentle start."
   :tuesday   => "Some traders will only swap."

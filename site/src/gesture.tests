@@ -1,6 +1,6 @@
 import test_tabs { BrowserTab, css, wait }
 import ./helpers {
-  label, pick, rope_a_changing_price, roped, start, text, wait_for_cheap_seller, wait_for_trader,
+  label, pick, rope_a_changing_price, roped, start, text, wait_for_seller, wait_for_trader,
 }
 
 with test_tabs
@@ -97,7 +97,7 @@ type Closing = drag | button | enter
 
 // The seller could trade without the other, so a loop that lost its broken link would go through.
 fn expect_no_deal(tab: BrowserTab, broken: Int, how: Closing, why: Str) {
-  seller = wait_for_cheap_seller(tab, broken)
+  (seller, _) = wait_for_seller(tab, (seat, cost) => seat != broken and cost <= 20)
   offer = label(tab, seller)
   if how == :drag { drag_through(tab, [broken, seller, broken]) } else { pick(tab, [seller]) }
   expect roped(tab) == [broken, seller].sorted()

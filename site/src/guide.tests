@@ -17,6 +17,14 @@ test "Monday's coaching matches the hands, and the clock waits for the first dea
   expect text(tab, "#clock") == "1:10" and tab.count(css(".tracing, .coach")) == 0
 }
 
+test "Tuesday's coaching matches the hands" {
+  tab = start("Tuesday")
+  expect text(tab, ".coach")
+    .starts_with("Agnes takes Ida’s 4 autumn, and gives the 3 spring that Dudley wants.")
+  expect label(tab, 0) == "Agnes gives 3 spring for 4 autumn"
+  expect label(tab, 8) == "Ida sells 4 autumn at 3" and label(tab, 3) == "Dudley buys 3 spring at 7"
+}
+
 test "each hand on the code card shows its own number" {
   tab = start("Friday")
   for number in 1..=9 {

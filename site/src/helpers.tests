@@ -82,18 +82,17 @@ pub fn trade_through_monday(tab: BrowserTab) -> Int {
   profit
 }
 
-// Waits for a seller whom the opening purse can pay, and returns their seat.
-pub fn wait_for_cheap_seller(tab: BrowserTab, other_than: Int) -> Int {
-  for _ in 0..30 {
+// Waits for a seller who suits, and returns their seat and the cost of their lot.
+pub fn wait_for_seller(tab: BrowserTab, suits: fn(Int, Int) -> Bool) -> (Int, Int) {
+  for _ in 0..60 {
     for seat in 0..10 {
-      if seat == other_than { continue }
-      if order(label(tab, seat)) is some(("sells", _, cost)) and cost <= 20 { return seat }
+      if order(label(tab, seat)) is some(("sells", _, cost)) and suits(seat, cost) { return (seat, cost) }
     }
 
     wait(1s)
   }
 
-  panic("nobody sold anything that cheaply")
+  panic("no seller suited")
 }
 
 // Leaves one trader in the loop, whose price the news has just changed, and returns their seat.

@@ -64,6 +64,17 @@ test "the barrow and the pile keep the seasons apart" {
   expect text(tab, "h1") == "A delivery of {spring + autumn} turnips"
 }
 
+test "winter turnips reach the barrow and the house too" {
+  set_time_limit(120s)
+  tab = start("Thursday")
+  winter = buy_a_lot(tab, "winter")
+  expect text(tab, "#barrow") == "{winter} winter"
+  wait(112s)
+  expect tab.count(css(".pile .turnip")) == winter
+    and tab.count(css(".pile {colored("winter")}")) == winter
+  expect text(tab, ".account dt").contains("Carting {winter} winter")
+}
+
 test "the first star lights in the bar as the profit reaches 40" {
   tab = start("Monday")
   var profit = 0

@@ -1,5 +1,5 @@
-import test_tabs { css, open_tab }
-import ./helpers { roped, start, text }
+import test_tabs { becomes_true, css, open_tab }
+import ./helpers { label, roped, start, text }
 
 with test_tabs
 
@@ -31,4 +31,22 @@ test "the keys leave the front page alone" {
   tab = open_tab("/")
   tab.press_in("Trade on Friday", "enter")
   expect text(tab, "h1") == "Friday"
+}
+
+test "each initial ropes in its own trader, and no other" {
+  tab = start("Friday")
+  for seat in 0..10 {
+    expect becomes_true(100s, () => not label(tab, seat).contains("resting"))
+    tab.press(text(tab, "#seat-{seat} .name").first_bytes(1).lower_ascii())
+    expect roped(tab) == [seat]
+    tab.press("escape")
+  }
+}
+
+test "a key that's held down ropes its trader in just once" {
+  tab = start("Monday")
+  tab.key_down("i")
+  tab.key_repeat("i")
+  tab.key_up("i")
+  expect roped(tab) == [8]
 }

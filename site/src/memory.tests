@@ -4,6 +4,7 @@ import ./helpers { pick, start, text, trade_through_monday }
 with test_tabs
 
 test "a day's best outlasts a reload and a worse try" {
+  set_time_limit(120s)
   tab = start("Monday")
   profit = trade_through_monday(tab)
   stars = text(tab, ".stars")
@@ -14,6 +15,32 @@ test "a day's best outlasts a reload and a worse try" {
   tab.reload()
   expect text(tab, "#record-monday > *") == "{stars} | Best +{profit}"
   expect text(tab, ".suggested strong") == "Tuesday" and tab.count(css(".best")) == 1
+}
+
+test "the most profit and the most stars are kept apart, and other days are left alone" {
+  set_time_limit(120s)
+  tab = start("Monday")
+  tab.store(
+    :local,
+    "records",
+    `{"bests":{"monday":{"profit":-50,"stars":2},"friday":{"profit":90,"stars":0}}}`,
+  )
+  pick(tab, [8, 2])
+  tab.click("Shake on it")
+  wait(77s)
+  tab.click("Choose a day")
+  expect text(tab, "#record-monday > *") == "★★☆ | Best +7"
+  expect text(tab, "#record-friday > *") == "☆☆☆ | Best +90"
+}
+
+test "the day still ends if the browser has no room for its record" {
+  set_time_limit(120s)
+  tab = start("Monday")
+  tab.set_storage_full(true)
+  pick(tab, [8])
+  tab.click("Shake on it")
+  wait(77s)
+  expect text(tab, "h1") == "A delivery of 3 turnips"
 }
 
 test "records that can't be read are left out" {

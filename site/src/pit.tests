@@ -89,3 +89,12 @@ test "a trader's patience runs down, warns when it's low, and ends as their hand
   wait(100ms)
   expect label(tab, 2) == "Cora is resting"
 }
+
+test "the numbers are written on the gloves until Wednesday" {
+  (title, is_written) =
+    each(("Monday", true), ("Tuesday", true), ("Wednesday", false), ("Thursday", false))
+  tab = start(title)
+  wait(3s)
+  hands = tab.count(css(".pit .hand"))
+  expect hands > 0 and tab.count(css(".pit .hand text")) == if is_written { hands } else { 0 }
+}

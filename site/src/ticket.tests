@@ -1,5 +1,5 @@
 import test_tabs { css, wait }
-import ./helpers { label, pick, roped, start, text, wait_for_trader }
+import ./helpers { label, pick, roped, start, text, wait_for_seller, wait_for_trader }
 
 with test_tabs
 
@@ -70,6 +70,7 @@ test "when one pair of hands drops, the whole deal is off" {
   buyer = wait_for_trader(tab, "buys")
   pick(tab, [buyer])
   expect tab.count(css(".lasso.broken")) == 1 and tab.count(css("li.stale")) == 1
+  expect text(tab, ".handshake[data-outlook=refused] span") == "Too late"
   tab.click("Shake on it")
   expect text(tab, "#verdict") == "No deal. {name}’s hands have dropped."
   expect text(tab, "#purse, #barrow") == "20 | empty"
@@ -105,4 +106,17 @@ test "a trader who hears news while in the loop breaks it, until they're roped i
   }
 
   panic("nobody in the loop changed their price")
+}
+
+test "a loop that the purse can't pay for says how many coins are missing" {
+  tab = start("Tuesday")
+  pick(tab, [8])
+  tab.click("Shake on it")
+  expect text(tab, "#purse") == "8"
+  (seller, cost) = wait_for_seller(tab, (_, cost) => cost > 9)
+  pick(tab, [seller])
+  expect text(tab, ".handshake[data-outlook=refused] > *") == "{cost - 8} | coins short"
+  tab.click("Shake on it")
+  expect text(tab, "#verdict") == "No deal. You’re {cost - 8} coins short."
+  expect text(tab, "#purse, #barrow") == "8 | 4 autumn" and roped(tab) == [seller]
 }
