@@ -11,7 +11,7 @@
   --paper: #f8eed8;
   --faded: #6f5a52;
   --gold: #f4c453;
-  --warning: #f7923a;
+  --laden: #f7923a;
 
   --buy: #1f3f73;
   --sell: #f8eed8;

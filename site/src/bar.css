@@ -22,7 +22,7 @@ dd {
 
 .closing dd { color: #ff8a75; animation: pulse 0.5s infinite alternate; }
 dd :global(.stars) { color: var(--gold); }
-.laden dt { color: var(--warning); }
+.laden dt { color: var(--laden); }
 .heap svg { display: inline; height: 1em; margin-right: 0.15em; vertical-align: -0.12em; }
 .season { font: 0.8rem var(--font-sans); }
 .buttons { display: flex; gap: 0.25rem; }
