@@ -10,7 +10,7 @@ const ticks_between_seats = 14
 // He comes in one step before the first seat, and leaves one step after the last.
 const round_ticks = ticks_between_seats * (seat_count + 1)
 
-pub data Round { news: News, first_seat: Seat, began_at: Int }
+pub data Round { news: News, first_seat: Seat, began_at: Size }
 
 pub fn Round.reaches(self, seat: Seat) -> Int {
   @began_at + ticks_between_seats * (1 + (seat - @first_seat).floor_mod(seat_count))
@@ -40,7 +40,7 @@ pub fn is_due(today: Day, now: Int) -> Bool {
 }
 
 // Prices have to fit on a hand, so the news never pushes a dear season up or a cheap one down.
-pub fn set_out(today: Day, traders: [Trader], now: Int, edit rng: Rng) -> Round {
+pub fn set_out(today: Day, traders: [Trader], now: Size, edit rng: Rng) -> Round {
   stories = News.all.filter(news => {
     worth = traders.sum(trader => trader.opinion.worth(news.season)) / seat_count
     today.seasons().has(news.season) and 3 <= worth + news.shift <= 7
