@@ -24,32 +24,62 @@ It's written in Stet, whose pages are experimental. It has been tried only in Ch
 ## The rules that it keeps
 
 These are proved, for every call that returns. The claims are mostly in site/src/market.stet and
-session.stet.
+session.stet, and those about the player's input are listed in app.stet.
 
-- **A deal completes for everyone in it, or for nobody.** It goes through exactly when the bell
-  hasn't rung, every trader in the loop is still making the signal that they were roped in on, and
-  you can make up whatever doesn't cancel out. Otherwise nothing in the market changes.
+- **A deal completes for everyone in it, or for nobody.** The loop that's closed is the one that was
+  drawn. It goes through exactly when the bell hasn't rung, it has someone in it, every trader in it
+  is making the signal that they were roped in on, and you can make up whatever doesn't cancel out.
+  Otherwise nothing in the market changes, and the reason that it gives is true. A loop that's
+  refused for a changed signal is dropped whole.
+- **Only you change the loop.** A trader is held to the signal that they were roped in on until
+  they're let go, and time passing changes nothing in it. A press, a move or a release of the
+  pointer, or a key's command, does one thing at most: it ropes one trader in, lets one go, drops
+  the rope or tries to close it. The rope is also dropped at the bell.
 - **No trader pays more or receives less than they signaled.** Each one in the loop gets exactly
-  their signal, and no other trader's goods move.
+  their signal, and no other trader's goods move. You get the difference, and the bounty if the
+  turnips cancel out.
 - **Quantities and money are whole numbers,** by their types. No turnip is made or lost, the only
   new coins are the Exchange's bounties, and your purse and barrow never go below zero.
 - **Traders revise their prices only from news and deals that they've witnessed.** The price of a
-  wish depends only on the trader's opinion and their fixed keenness. As time passes, an opinion
-  changes only when the newsboy is due at that seat, and only for the season in his news. A deal
-  changes only the opinions of those in it and next to them, by a coin at most, and only for a
-  season that they saw priced.
-- **The cart's load is exactly what was in your barrow,** season by season.
+  wish depends only on the trader's opinion and their fixed keenness, and is within that keenness of
+  the opinion. As time passes, an opinion changes only when the newsboy is due at that seat, and
+  only for the season in his news. A deal changes only the opinions of those in it and next to
+  them, by a coin at most, and only toward a price that they saw for that season.
+- **The newsboy reaches everyone.** Once he has set out, no deal or later bulletin ends his round,
+  each trader takes in the news as he gets to them, and he has time to finish before the bell.
+- **Hands stay up until their time runs out,** unless the trader deals, backs out of a swap, or the
+  bell rings. Then they come down, and never go straight to another wish.
+- **The cart's load is exactly what was in your barrow,** season by season. Profit is what the purse
+  gained, less a coin for each of those turnips, and having any limits you to one star.
 - **Each number from 1 to 9 has fingers that add up to it.**
+
+Where those proofs stop:
+
+- They don't say which move a press means, or which trader it's on. Nor do they cover the markup
+  that calls those handlers, or the buttons' own. It's only checked that no other part of the page
+  can rope in, let go, drop or close.
+- They're about a session's methods, so they wouldn't notice game.stet replacing the whole session.
+  It does that only to begin a day.
+- They don't say that the page keeps the clock ticking, or that nothing panics. A few checks are
+  made at run time, such as that the newsboy has a story to tell.
+- No claim says what's drawn.
 
 The rest is only tested:
 
-- What the page shows. Tests count the drawn fingers, and read back the ticket, the purse, the
-  barrow, the patience bars, the rope, the newsboy's place, the pile at the house and the final sums.
-- Dragging, tapping, the keys, pausing and the saved records.
-- How much a price, a bounty or a profit comes to, which way a witness's opinion moves, and the
-  profit that each star takes.
-- That the newsboy reaches everyone, that the crowd's sets of wishes cancel out, and that a quick
-  player can earn three stars on each day, which a bot tries on a few seeds.
+- What the page shows. Tests count the drawn fingers, and read back each glove's color and emblem,
+  the marks on those who have heard the news, the ticket, the purse, the barrow, the patience bars,
+  the rope, the newsboy's place, the pile at the house and the final sums.
+- Dragging, tapping, the keys, pausing and the saved records. A broken loop is closed by a drag, by
+  the button and by Enter, to see that nobody trades.
+- That each story moves the season that its headline is about, the way that it suggests, and how
+  many bulletins a day has.
+- The exact price that a trader names, which way a witness moves on seeing prices on both sides of
+  their own, and the profit that each star takes.
+- That the crowd's sets of wishes cancel out, and that a quick player can earn three stars on each
+  day, which a bot tries on a few seeds.
+
+Tests read the markup, so a style sheet could paint over a color unnoticed. No test sends a screen
+reader's click, which has no pointer.
 
 The sounds run in a test, but nobody has listened to them. The stars' targets were set by that bot,
 and not by people playing.
@@ -60,7 +90,7 @@ and not by people playing.
 - Spare turnips go in your barrow, and a later loop can use them. You can't sell what you don't have.
 - A loop that cancels out exactly earns a bounty of a coin for each pair of traders in it.
 - A changed price breaks a loop even if the change is in your favor. Let that trader go, and rope
-  them in again.
+  them in again. If they come back to the very same signal before you shake, the loop holds again.
 - A swapper names no price, and backs out on hearing that what they offer has become dearer.
 - At the bell each leftover turnip costs a coin to cart, and having any limits you to one star.
 - The browser keeps each day's best and the two settings. A reload ends the day that's being played.
@@ -75,7 +105,7 @@ It's all in site/src, where a file's styles and tests are beside it.
 | What happens in a day | day, crowd, newsboy, lesson |
 | State and input | game, gesture, keys, memory, screen, sound |
 | Screens and their parts | app, front, trading, home, handbook, bar, ticket, handshake, bulletin, guide, stars, words |
-| Drawings and their geometry | pit, poster, floor, figure, face, hand, cast, rope, payoff, cottage, pile, stage |
+| Drawings and their geometry | pit, poster, floor, figure, face, hand, cast, colors, rope, payoff, cottage, pile, stage |
 
 It uses Stet's look, icons, dialog and shortcuts. Two parts that might have fitted were left out.
 The ticket and the day's sums are receipts of a few lines with nothing to sort or filter, so they're
