@@ -15,8 +15,8 @@ pub table colored(meaning: Str) -> Str {
   "spring" => "[fill='#62cf9a']"
   "autumn" => "[fill='#f7923a']"
   "winter" => "[fill='#93c2fa']"
-  "price" => "[fill='#fffdf6']"
-  else => panic("no color means that")
+  "price"  => "[fill='#fffdf6']"
+  else     => panic("no color means that")
 }
 
 // What a screen reader would say of the trader, such as "Ida sells 3 spring at 5".
@@ -86,7 +86,9 @@ pub fn trade_through_monday(tab: BrowserTab) -> Int {
 pub fn wait_for_seller(tab: BrowserTab, suits: fn(Int, Int) -> Bool) -> (Int, Int) {
   for _ in 0..60 {
     for seat in 0..10 {
-      if order(label(tab, seat)) is some(("sells", _, cost)) and suits(seat, cost) { return (seat, cost) }
+      if order(label(tab, seat)) is some(("sells", _, cost)) and suits(seat, cost) {
+        return (seat, cost)
+      }
     }
 
     wait(1s)

@@ -89,7 +89,7 @@ test "a deal is seen from the next seat on each side, and no further" {
   expect market.traders.map(it => Int(it.opinion.spring)) == [5, 5, 6, 6, 6, 6, 6, 6, 6, 5]
 }
 
-test "the bounty is what the handbook says: 1 for two traders, 3 for three, 6 for four, 10 for five" {
+test "the bounty is 1 for two traders, 3 for three, 6 for four and 10 for five" {
   (buyers, bounty) = each((1, 1), (2, 3), (3, 6), (4, 10), (9, 45))
   wishes = List.filled_by(
     buyers + 1,
