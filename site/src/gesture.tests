@@ -52,6 +52,15 @@ test "Escape in the middle of a drag calls it off" {
   expect roped(tab).is_empty() and text(tab, "#purse") == "20"
 }
 
+test "a drag that Escape has called off buys nothing, wherever the hand goes next" {
+  tab = start("Tuesday")
+  drag_through(tab, [8, 0])
+  tab.press("escape")
+  for seat in [8, 0, 8] { point_at_trader(tab, seat) }
+  tab.pointer_up()
+  expect text(tab, "#purse, #barrow") == "20 | empty" and roped(tab).is_empty()
+}
+
 test "a finger can draw a loop on a phone" {
   tab = test_tabs.open_blank_tab()
   tab.resize(390, 800)
