@@ -61,6 +61,51 @@ test "a drag that Escape has called off buys nothing, wherever the hand goes nex
   expect text(tab, "#purse, #barrow") == "20 | empty" and roped(tab).is_empty()
 }
 
+// What the other hand can do in the middle of a drag from Ida through Agnes.
+type Interruption = escape | enter | initial | space | drop_button | shake_button
+
+fn interrupt(tab: BrowserTab, how: Interruption) {
+  match how {
+    :escape => tab.press("escape")
+    :enter => tab.press("enter")
+    :initial => tab.press("a")
+    :space => tab.press_in(css("#seat-8"), "space")
+    :drop_button => tab.press_in("Drop the rope", "enter")
+    :shake_button => tab.press_in("Shake on it", "space")
+  }
+}
+
+test "once anyone has left the loop, however that was, the rest of the drag does nothing" {
+  set_time_limit(3m)
+  tab = start("Tuesday")
+  drag_through(tab, [8, 0])
+  interrupt(tab, Interruption.all[each(0..Interruption.all.size)])
+  (left, figures) = (roped(tab), text(tab, "#purse, #barrow"))
+  expect left.size < 2
+  for seat in [0, 3, 8, 3, 0] {
+    point_at_trader(tab, seat)
+    expect roped(tab) == left
+  }
+
+  tab.pointer_up()
+  expect roped(tab) == left and text(tab, "#purse, #barrow") == figures
+
+  // The next press is heard as usual.
+  pick(tab, [3])
+  expect roped(tab).has(3)
+}
+
+test "a drag goes on after a key that takes nobody out of the loop" {
+  tab = start("Tuesday")
+  drag_through(tab, [3])
+
+  // One ropes in Agnes, and the other is refused for want of turnips.
+  tab.press(each("a", "enter"))
+  for seat in [0, 8, 3] { point_at_trader(tab, seat) }
+  tab.pointer_up()
+  expect text(tab, "#purse, #barrow") == "32 | empty"
+}
+
 test "a finger can draw a loop on a phone" {
   tab = test_tabs.open_blank_tab()
   tab.resize(390, 800)
