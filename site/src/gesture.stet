@@ -13,6 +13,8 @@ type Drag {
   over: Seat? = none,
   // A press on someone who was already in the loop lets them go, unless it turns into a drag.
   to_let_go: Seat? = none,
+  // Who was in the loop when the pointer last moved.
+  roped: List<Seat> = [],
 }
 
 var drag: Drag? = none
@@ -47,12 +49,12 @@ pub fn move(event: PointerEvent) {
 }
 
 fn pass_over(seat: Seat?) {
+  if seat is some(it) { game.rope_in(it) }
   if edit @drag is some(held) {
     held.over = seat
+    held.roped = game.links.keys()
     if seat is some(it) { held.visited.add(it) }
   }
-
-  if seat is some(it) { game.rope_in(it) }
 }
 
 pub fn release(event: PointerEvent) {
@@ -81,6 +83,14 @@ pub fn cancel() { @drag = none }
 // The pit may never hear of a release that comes during a pause, or after the bell.
 task end_with_trading {
   run while game.phase != :trading
+
+  cancel()
+}
+
+// A key or a button may take traders out of the loop while the pointer is down. If the drag went
+// on, the least wobble would rope them in again.
+task end_with_loop {
+  run while @drag is some(held) and held.roped.any(seat => not game.links.has(seat))
 
   cancel()
 }
