@@ -21,6 +21,17 @@ test "a drag that ends where it began closes the loop, once it's released" {
   expect roped(tab).is_empty() and text(tab, "#purse") == "32"
 }
 
+test "a drag that begins on a glove closes the loop when it comes back to that glove" {
+  tab = start("Monday")
+  tab.point_at(css(".pit > svg"), -445.0, -250.0)
+  tab.pointer_down()
+  point_at_trader(tab, 2)
+  tab.point_at(css(".pit > svg"), -445.0, -250.0)
+  expect roped(tab) == [2, 8]
+  tab.pointer_up()
+  expect text(tab, "#purse") == "27"
+}
+
 test "a drag that ends elsewhere leaves the loop open, and another can finish it" {
   tab = start("Tuesday")
   drag_through(tab, [8, 0, 8, 5])
