@@ -2,6 +2,7 @@ import test_tabs { BrowserTab, css, wait }
 import ./helpers {
   label, pick, rope_a_changing_price, roped, start, text, wait_for_seller, wait_for_trader,
 }
+import ./stage { Stage }
 
 with test_tabs
 
@@ -30,6 +31,37 @@ test "a drag that begins on a glove closes the loop when it comes back to that g
   expect roped(tab) == [2, 8]
   tab.pointer_up()
   expect text(tab, "#purse") == "27"
+}
+
+// Agnes and Dudley can't trade alone, so each try is refused, and leaves the pit as it was.
+test "a drag is back at the first trader wherever a tap would have roped them in, and only there" {
+  set_time_limit(3m)
+  tab = start("Tuesday")
+  shape = each(Stage.wide, Stage.tall)
+  if shape == :tall { tab.resize(390, 800) }
+  var hits = 0
+  for across in [-125.0, -100.0, 0.0, 100.0, 125.0] {
+    for down in [-104.0, -84.0, 0.0, 100.0, 120.0] {
+      (x, y) = (shape.seat(0).x + across, shape.seat(0).y + down)
+      tab.point_at(css(".pit > svg"), x, y)
+      tab.pointer_down()
+      tab.pointer_up()
+      is_on_her = tab.count(css("#seat-0 .lasso")) == 1
+      if is_on_her { hits += 1 }
+      tab.press("escape")
+
+      tab.point_at(css(".pit > svg"), shape.seat(0).x, shape.seat(0).y)
+      tab.pointer_down()
+      tab.point_at(css(".pit > svg"), shape.seat(3).x, shape.seat(3).y)
+      tab.point_at(css(".pit > svg"), x, y)
+      tab.pointer_up()
+      expect text(tab, "#verdict")
+        == "{if is_on_her { "No deal. " } else { "" }}You’re 4 autumn short."
+      tab.press("escape")
+    }
+  }
+
+  expect hits == 9
 }
 
 test "a drag that ends elsewhere leaves the loop open, and another can finish it" {
