@@ -8,9 +8,8 @@ import ./stage { Point }
 type Drag {
   pointer: Int,
   at: Point? = none,
-  // The traders that the pointer has been over, and the one that it's over now.
+  // The traders that the pointer has been over.
   visited: Set<Seat> = Set(),
-  over: Seat? = none,
   // A press on someone who was already in the loop lets them go, unless it turns into a drag.
   to_let_go: Seat? = none,
   // Who was in the loop when the pointer last moved.
@@ -24,7 +23,12 @@ pub live loose_end = if is_back_at_start() { none } else { @drag?.at }
 
 fn is_back_at_start() -> Bool {
   held = @drag else return false
-  held.visited.size >= 2 and game.links.size >= 2 and held.over == game.links.keys().first()
+  first = game.links.keys().first() else return false
+  at = held.at else return false
+  held.visited.size >= 2
+    and game.links.size >= 2
+    and held.visited.has(first)
+    and screen.shape.is_in_reach(first, at)
 }
 
 pub fn press(event: PointerEvent, seat: Seat?) {
@@ -51,7 +55,6 @@ pub fn move(event: PointerEvent) {
 fn pass_over(seat: Seat?) {
   if seat is some(it) { game.rope_in(it) }
   if edit @drag is some(held) {
-    held.over = seat
     held.roped = game.links.keys()
     if seat is some(it) { held.visited.add(it) }
   }

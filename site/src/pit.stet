@@ -12,6 +12,7 @@ import ./memory
 import ./payoff { Payoff }
 import ./rope { Lasso, Rope }
 import ./screen
+import ./stage { reach }
 
 pub view Pit() {
   <div class="pit" style.--shape={screen.shape.width / screen.shape.height}>
@@ -60,7 +61,7 @@ view Place(seat: Seat) {
     on.keydown.space.prevent={if not event.repeat { game.toggle(seat) }}
     aria-label="{cast.name(seat)} {@signal?.words() else "is resting"}"
   >
-    <rect class="reach" x="-108" y="-92" width="216" height="200" rx="24"/>
+    <rect class="reach" x={reach.x} y={reach.y} width={reach.width} height={reach.height} rx="24"/>
     if game.links.has(seat) { <Lasso is_broken={game.is_stale(seat)}/> }
     <Figure
       regular={cast.at(seat)}

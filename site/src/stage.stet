@@ -46,6 +46,15 @@ pub fn Stage.point_at(self, across: F64, down: F64) -> Point {
   Point { x: (across - 0.5) * @width, y: (down - 0.5) * @height }
 }
 
+// The box that a tap on a trader can land in, measured from their seat.
+pub data Reach { x: F64, y: F64, width: F64, height: F64 }
+pub const reach = Reach { x: -108.0, y: -92.0, width: 216.0, height: 200.0 }
+
+pub fn Stage.is_in_reach(self, seat: Seat, point: Point) -> Bool {
+  at = @seat(seat)
+  0.0 <= point.x - at.x - reach.x <= reach.width and 0.0 <= point.y - at.y - reach.y <= reach.height
+}
+
 // A rope catches a smaller area than a tap does, so that it can pass between neighbors.
 const catch_radius = 82.0
 
