@@ -8,7 +8,17 @@ import functools, http.server, os, pathlib, re, shutil, subprocess, sys, tempfil
 
 # What happens, the script that makes it happen, and how many seconds the day should then last.
 CASES = [
-    ("every timer is 10 ms late", "lateness = () => 10", 120),
+    ("timers are on time", "", 120),
+    *((f"every timer is {ms} ms late", f"lateness = () => {ms}", 120) for ms in (2, 10, 90)),
+    ("timers are unevenly late", "let n = 0; lateness = () => n++ * 37 % 80", 120),
+    # Time in which nobody could play isn't taken out of the day.
+    ("the device freezes for a minute", "let n = 0; lateness = () => ++n == 300 ? 60000 : 0", 180),
+    (
+        "the game is paused for 30 seconds",
+        """onTime(() => find("[aria-label=Pause]").click(), 20000)
+           onTime(() => find("dialog .primary").click(), 50000)""",
+        150,
+    ),
 ]
 
 PLAYER = """
