@@ -80,8 +80,13 @@ pub fn shake() {
 task keep_time {
   run while @phase == :trading
 
+  var due = Clock.monotonic()
   while not @current.is_over() {
-    await sleep(1s / ticks_a_second)
+    // Timers run late, so each tick is timed from when the last was due. A longer stall isn't made
+    // up for, since nobody could play during it.
+    now = Clock.monotonic()
+    due = max(due + 1s / ticks_a_second, now)
+    await sleep(due - now)
     @current.tick()
     if not @current.is_in_lesson() { sound_tick() }
   }
