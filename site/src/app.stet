@@ -19,6 +19,9 @@ claim never uses Session.close except [keys.carry_out, gesture.release, Handshak
 claim never uses game.toggle except [keys.carry_out, pit.Place]
 claim never uses Session.tick except [game.keep_time]
 
+// Beginning a day replaces the session, so only the screens between days may do it.
+claim never uses game.begin except [front.DayButton, Home]
+
 view Page() {
   <main class="light" on.keydown={keys.press(event)}>
     match game.phase {

@@ -104,6 +104,8 @@ fn sound_tick() {
 }
 
 fn ring_bell() {
+  claim Session.drop_rope called
+
   (today, broker) = (@current.today, @current.pit.broker)
   memory.remember(today, reckoning.profit(broker), reckoning.stars(today, broker))
   drop_rope()

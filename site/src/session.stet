@@ -61,7 +61,12 @@ pub fn Session.new(today: Day, seed: Int) -> Session {
   Session { today, pit: Market(traders), crowd: Crowd(today, rng.below(1_000_000_000)), rng }
 }
 
-pub fn Session.is_over(self) -> Bool { @now >= @today.ticks() }
+pub fn Session.is_over(self) -> Bool {
+  // The bell rings as the clock comes to 0:00, and no sooner.
+  claim result == (@seconds_left() == 0)
+
+  @now >= @today.ticks()
+}
 
 pub fn Session.is_in_lesson(self) -> Bool {
   @deals.is_empty() and not lesson.steps(@today).is_empty()
@@ -167,6 +172,9 @@ pub fn Session.close(edit self) -> Refusal? {
   claim (result is none) == (not (old self).is_over() and market.can_close(old @pit, links))
   claim if result is not none { identical(self, Session { ..old self, links: @links }) }
   claim @today == old @today and @now == old @now and @round == old @round
+
+  // The reason is the market's own, which is true, unless the bell has rung.
+  claim if (old self).is_over() { result == :too_late } else { result == (old @pit).refusal(links) }
 
   // It never leaves part of a loop for a second press to close.
   claim if result is none | some(:changed(_)) {
