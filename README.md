@@ -4,12 +4,28 @@ A game for the browser. Ten traders stand round a turnip pit, shouting and signa
 fingers. You draw a loop through those whose wishes cancel out, and keep the difference. Whatever
 you still hold at the bell is delivered to your house.
 
-    stet run --watch    # serves it at http://127.0.0.1:8080
-    stet test           # runs the tests, some of which need Chromium
-    stet prove          # proves the claims
-    stet release        # writes the site to site/dist
+    stet run --watch      # serves it at http://127.0.0.1:8080
+    stet test --scripts   # runs the tests, some of which need Chromium and Python
+    stet prove            # proves the claims
+    stet release          # writes the site to site/dist
 
 It's written in Stet, whose pages are experimental. It has been tried only in Chromium.
+
+## Questions for the owner
+
+1. **Should a passing rope catch a trader by the fingers?** It catches only the head, the body and
+   the middle of the board, so that it can pass between neighbors. A drag that touches only someone's
+   fingers leaves them out, and the rest of the deal goes through, which can leave you with turnips.
+   Catching as much as a tap does would rope in more bystanders instead.
+2. **Should a drag be refused if someone's hands drop just before it reaches them?** It passes over
+   them as it does anyone who's resting, and closes without them. It could count them in for a moment
+   longer, which would break the loop.
+3. **Should a trader rest before their next wish?** About one time in ten, hands that have dropped
+   are up again within half a second, so you can rope in a wish that you haven't read. A rest would
+   prevent that, but would change the pace that the stars were set by.
+4. **Should a broken loop stay broken?** It holds again if its trader comes back to the very same
+   signal, so a press on "Too late" at that moment makes the deal, on the terms that were drawn.
+   About one trader in eighty comes back like that within five seconds.
 
 ## How to play
 
@@ -27,14 +43,14 @@ These are proved, for every call that returns. The claims are mostly in site/src
 session.stet, and those about the player's input are listed in app.stet.
 
 - **A deal completes for everyone in it, or for nobody.** The loop that's closed is the one that was
-  drawn. It goes through exactly when the bell hasn't rung, it has someone in it, every trader in it
-  is making the signal that they were roped in on, and you can make up whatever doesn't cancel out.
+  drawn. It goes through exactly when there's time on the clock, it has someone in it, every trader
+  in it is making the signal that they were roped in on, and you can make up what doesn't cancel out.
   Otherwise nothing in the market changes, and the reason that it gives is true. A loop that's
   refused for a changed signal is dropped whole.
 - **Only you change the loop.** A trader is held to the signal that they were roped in on until
   they're let go, and time passing changes nothing in it. A press, a move or a release of the
   pointer, or a key's command, does one thing at most: it ropes one trader in, lets one go, drops
-  the rope or tries to close it. The rope is also dropped at the bell.
+  the rope or tries to close it. Ringing the bell drops the rope too.
 - **No trader pays more or receives less than they signaled.** Each one in the loop gets exactly
   their signal, and no other trader's goods move. You get the difference, and the bounty if the
   turnips cancel out.
@@ -48,7 +64,8 @@ session.stet, and those about the player's input are listed in app.stet.
 - **The newsboy reaches everyone.** Once he has set out, no deal or later bulletin ends his round,
   each trader takes in the news as he gets to them, and he has time to finish before the bell.
 - **Hands stay up until their time runs out,** unless the trader deals, backs out of a swap, or the
-  bell rings. Then they come down, and never go straight to another wish.
+  bell rings. Then they come down, and another wish has to wait for the clock's next tick. That's
+  a tenth of a second at most.
 - **The cart's load is exactly what was in your barrow,** season by season. Profit is what the purse
   gained, less a coin for each of those turnips, and having any limits you to one star.
 - **Each number from 1 to 9 has fingers that add up to it.**
@@ -59,9 +76,11 @@ Where those proofs stop:
   that calls those handlers, or the buttons' own. It's only checked that no other part of the page
   can rope in, let go, drop or close.
 - They're about a session's methods, so they wouldn't notice game.stet replacing the whole session.
-  It does that only to begin a day.
-- They don't say that the page keeps the clock ticking, or that nothing panics. A few checks are
-  made at run time, such as that the newsboy has a story to tell.
+  It does that only to begin a day, and it's checked that only the front page and the evening's
+  screen can ask it to.
+- They count ticks, and don't say that the page keeps the clock ticking or rings the bell when it
+  runs out. Nor do they say that nothing panics. A few checks are made at run time, such as that the
+  newsboy has a story to tell.
 - No claim says what's drawn.
 
 The rest is only tested:
@@ -71,6 +90,7 @@ The rest is only tested:
   the rope, the newsboy's place, the pile at the house and the final sums.
 - Dragging, tapping, the keys, pausing and the saved records. A broken loop is closed by a drag, by
   the button and by Enter, to see that nobody trades.
+- That the clock keeps real time when the browser's timers are late, which test/clock.py tries.
 - That each story moves the season that its headline is about, the way that it suggests, and how
   many bulletins a day has.
 - The exact price that a trader names, which way a witness moves on seeing prices on both sides of
@@ -79,7 +99,7 @@ The rest is only tested:
   day, which a bot tries on a few seeds.
 
 Tests read the markup, so a style sheet could paint over a color unnoticed. No test sends a screen
-reader's click, which has no pointer.
+reader's click. That has been tried by hand, through Chromium's accessibility interface.
 
 The sounds run in a test, but nobody has listened to them. The stars' targets were set by that bot,
 and not by people playing.
@@ -90,7 +110,9 @@ and not by people playing.
 - Spare turnips go in your barrow, and a later loop can use them. You can't sell what you don't have.
 - A loop that cancels out exactly earns a bounty of a coin for each pair of traders in it.
 - A changed price breaks a loop even if the change is in your favor. Let that trader go, and rope
-  them in again. If they come back to the very same signal before you shake, the loop holds again.
+  them in again.
+- If a key or a button takes anyone out of the loop during a drag, the drag is over.
+- The clock stops for a pause, and for as long as the device is frozen.
 - A swapper names no price, and backs out on hearing that what they offer has become dearer.
 - At the bell each leftover turnip costs a coin to cart, and having any limits you to one star.
 - The browser keeps each day's best and the two settings. A reload ends the day that's being played.

@@ -56,7 +56,7 @@ view Place(seat: Seat) {
     }
     // With this, the pointer is followed outside the pit too.
     on.pointermove={}
-    // A screen reader clicks without a pointer.
+    // A screen reader may click without a pointer.
     on.click={if event.click_count == 0 { game.toggle(seat) }}
     on.keydown.space.prevent={if not event.repeat { game.toggle(seat) }}
     aria-label="{cast.name(seat)} {@signal?.words() else "is resting"}"
