@@ -11,22 +11,6 @@ you still hold at the bell is delivered to your house.
 
 It's written in Stet, whose pages are experimental. It has been tried only in Chromium.
 
-## Questions for the owner
-
-1. **Should a passing rope catch a trader by the fingers?** It catches only the head, the body and
-   the middle of the board, so that it can pass between neighbors. A drag that touches only someone's
-   fingers leaves them out, and the rest of the deal goes through, which can leave you with turnips.
-   Catching as much as a tap does would rope in more bystanders instead.
-2. **Should a drag be refused if someone's hands drop just before it reaches them?** It passes over
-   them as it does anyone who's resting, and closes without them. It could count them in for a moment
-   longer, which would break the loop.
-3. **Should a trader rest before their next wish?** About one time in ten, hands that have dropped
-   are up again within half a second, so you can rope in a wish that you haven't read. A rest would
-   prevent that, but would change the pace that the stars were set by.
-4. **Should a broken loop stay broken?** It holds again if its trader comes back to the very same
-   signal, so a press on "Too late" at that moment makes the deal, on the terms that were drawn.
-   About one trader in eighty comes back like that within five seconds.
-
 ## How to play
 
 - **Read the hands.** A finger is one, and the thumb is five. A colored glove counts turnips of one
@@ -111,6 +95,12 @@ and not by people playing.
 - A loop that cancels out exactly earns a bounty of a coin for each pair of traders in it.
 - A changed price breaks a loop even if the change is in your favor. Let that trader go, and rope
   them in again.
+- A broken loop holds again if its trader returns to the very same signal before you try to close
+  it, since everyone then gets what they signal.
+- A passing rope catches only the head, the body and the middle of the board, so that it can pass
+  between neighbors. It may miss a trader's fingers, or catch a bystander.
+- Hands that come down stay down for at least a second of the day's clock, so a pause doesn't count.
+  Nobody needs a rest at the opening, and a resting trader still hears news and sees deals.
 - If a key or a button takes anyone out of the loop during a drag, the drag is over.
 - The clock stops for a pause, and for as long as the device is frozen.
 - A swapper names no price, and backs out on hearing that what they offer has become dearer.
