@@ -22,6 +22,22 @@ test "a drag that ends where it began closes the loop, once it's released" {
   expect roped(tab).is_empty() and text(tab, "#purse") == "32"
 }
 
+test "a drag that only brushes the last trader's fingers buys nothing, and can be mended" {
+  tab = start("Tuesday")
+  drag_through(tab, [8, 0])
+  tab.point_at(css(".pit > svg"), 445.0, 160.0)
+  point_at_trader(tab, 8)
+  tab.pointer_up()
+  wait(5s)
+  expect text(tab, "#clock, #purse, #barrow") == "1:30 | 20 | empty" and roped(tab) == [0, 8]
+  expect text(tab, "#verdict") == "You’d be left with 3 spring. “Shake on it” will make the deal."
+
+  pick(tab, [3])
+  expect text(tab, "#verdict") == "Everything cancels out."
+  tab.click("Shake on it")
+  expect text(tab, "#purse, #barrow") == "32 | empty"
+}
+
 test "a drag that begins on a glove closes the loop when it comes back to that glove" {
   tab = start("Monday")
   tab.point_at(css(".pit > svg"), -445.0, -250.0)
