@@ -1,8 +1,10 @@
 // Turns presses and drags into changes to the loop.
 import ./deal { Seat }
 import ./game
+import ./goods { Season }
+import ./market
 import ./screen
-import ./session { moves_made }
+import ./session { Session, moves_made }
 import ./stage { Point }
 
 type Drag {
@@ -62,6 +64,12 @@ fn pass_over(seat: Seat?) {
 
 pub fn release(event: PointerEvent) {
   claim moves_made() <= 1
+
+  // Letting go never changes what's in the barrow, since any deal that it makes cancels out.
+  claim before Session.close(session) {
+    not market.can_close(session.pit, session.links)
+      or every season: Season { deal.taken(session.links, :turnips(season)) == 0 }
+  }
 
   held = copy @drag else return
   if held.pointer != event.id { return }
