@@ -18,19 +18,24 @@ It's written in Stet, whose pages are experimental. It has been tried only in Ch
   on the right.
 - **Draw a loop.** Drag through traders and back to the first, or tap them and press "Shake on it".
   On a keyboard, a trader's initial ropes them in, Enter shakes, Escape drops the rope and P pauses.
+- **Let go to deal,** if the loop's turnips cancel out exactly, in every season. If it would put
+  turnips in your barrow or take any out, letting go trades nothing. The loop stays drawn and the
+  clock goes on, and you can change the loop, drop the rope or press "Shake on it".
 - **Play the week.** Each day takes two minutes at most. Monday and Tuesday open with a lesson. From
   Wednesday the numbers aren't written on the gloves, unless you turn them on under "How to play".
 
 ## The rules that it keeps
 
 These are proved, for every call that returns. The claims are mostly in site/src/market.stet and
-session.stet, and those about the player's input are listed in app.stet.
+session.stet, and those about the player's input are in app.stet and gesture.stet.
 
 - **A deal completes for everyone in it, or for nobody.** The loop that's closed is the one that was
   drawn. It goes through exactly when there's time on the clock, it has someone in it, every trader
   in it is making the signal that they were roped in on, and you can make up what doesn't cancel out.
   Otherwise nothing in the market changes, and the reason that it gives is true. A loop that's
   refused for a changed signal is dropped whole.
+- **Letting go of a drag never changes what's in your barrow.** Any deal that it makes cancels out
+  in every season. That it does make such a deal is only tested.
 - **Only you change the loop.** A trader is held to the signal that they were roped in on until
   they're let go, and time passing changes nothing in it. A press, a move or a release of the
   pointer, or a key's command, does one thing at most: it ropes one trader in, lets one go, drops

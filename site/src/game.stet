@@ -77,6 +77,14 @@ pub fn shake() {
   @notice = "No deal. {words.refusal(reason, @current.pit)}"
 }
 
+pub fn finish_drag() {
+  if @current.needs_handshake() {
+    @notice = "{words.barrow_change(@proceeds)} “Shake on it” will make the deal."
+  } else {
+    shake()
+  }
+}
+
 task keep_time {
   run while @phase == :trading
 

@@ -74,7 +74,7 @@ pub fn release(event: PointerEvent) {
   held = copy @drag else return
   if held.pointer != event.id { return }
   if is_back_at_start() {
-    game.shake()
+    game.finish_drag()
   } else if held.to_let_go is some(seat) and held.visited.size == 1 and held.is_near(seat) {
     game.let_go(seat)
   }

@@ -38,6 +38,39 @@ test "a drag that only brushes the last trader's fingers buys nothing, and can b
   expect text(tab, "#purse, #barrow") == "32 | empty"
 }
 
+test "Enter makes the deal that letting go has left drawn" {
+  tab = start("Tuesday")
+  drag_through(tab, [8, 0, 8])
+  tab.pointer_up()
+  expect text(tab, "#purse, #barrow") == "20 | empty"
+  tab.press("enter")
+  expect text(tab, "#purse, #barrow") == "8 | 3 spring"
+  pick(tab, [3])
+  tab.press("enter")
+  expect text(tab, "#purse, #barrow") == "29 | empty"
+}
+
+test "letting go takes nothing out of the barrow" {
+  tab = start("Tuesday")
+  pick(tab, [8])
+  tab.click("Shake on it")
+  drag_through(tab, [0, 3, 0])
+  tab.pointer_up()
+  expect text(tab, "#purse, #barrow") == "8 | 4 autumn" and roped(tab) == [0, 3]
+  expect text(tab, "#verdict") == "You’d be rid of 4 autumn. “Shake on it” will make the deal."
+
+  // The clock runs on, and the loop breaks as any other would.
+  wait(22s)
+  expect text(tab, "#clock") == "1:08" and text(tab, "#verdict") == "Agnes’s hands have dropped."
+}
+
+test "a drag that's short of turnips is refused, and stays drawn" {
+  tab = start("Tuesday")
+  drag_through(tab, [0, 3, 0])
+  tab.pointer_up()
+  expect text(tab, "#verdict") == "No deal. You’re 4 autumn short." and roped(tab) == [0, 3]
+}
+
 test "a drag that begins on a glove closes the loop when it comes back to that glove" {
   tab = start("Monday")
   tab.point_at(css(".pit > svg"), -445.0, -250.0)

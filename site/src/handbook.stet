@@ -37,7 +37,9 @@ view Rules() {
     <li>
       <b>"Draw a loop."</b>
       " Drag through traders and back to the first, or tap them and shake on it. Each gets exactly"
-      " what they signaled, and you keep the difference."
+      " what they signaled, and you keep the difference. Letting go makes the deal only if the"
+      " turnips cancel out in every season. If your barrow would change, the loop stays drawn until"
+      " you press “Shake on it”."
     </li>
     <li>
       <b>"Make it cancel out."</b>

@@ -3,6 +3,7 @@ import random { Rng }
 import ./crowd { Crowd }
 import ./day { Day, ticks_a_second }
 import ./deal { Loop, Seat }
+import ./goods { Season }
 import ./lesson
 import ./market { Market, Refusal, has_same_goods }
 import ./newsboy { Round }
@@ -164,6 +165,16 @@ pub fn Session.drop_rope(edit self) {
   claim @links.is_empty()
 
   @links = Loop()
+}
+
+// A drag may miss a trader or catch a bystander, so letting go isn't enough for a deal that would
+// change the barrow.
+pub fn Session.needs_handshake(self) -> Bool {
+  claim result
+    == (market.can_close(@pit, @links)
+      and any season: Season { deal.taken(@links, :turnips(season)) != 0 })
+
+  @pit.refusal(@links) is none and not deal.difference(@links).has_no_turnips()
 }
 
 // Closes the loop that has been drawn. Returns why it couldn't be closed, or none if it was.

@@ -1,4 +1,7 @@
 import ./goods { Goods }
+import ./signal { Lot }
+import ./trader { Call, Trader, Wish }
+import ./words
 
 fn close_lesson(edit session: Session) {
   for (seat, _) in lesson.steps(session.today) { expect session.rope_in(seat) }
@@ -126,4 +129,52 @@ test "a swapper who backs out lowers their hands before they wish for anything e
   expect session.pit.signal(seat) is some(:swap(_, _))
   session.tick()
   expect session.pit.signal(seat) is none
+}
+
+fn spring(count: Int) -> Lot { Lot { count, season: :spring } }
+fn autumn(count: Int) -> Lot { Lot { count, season: :autumn } }
+
+// Everyone here bids 7 and asks 5 for spring turnips, and bids 5 and asks 3 for autumn ones.
+fn session_with(wishes: [(Int, Wish)]) -> Session {
+  var traders = List.filled(deal.seat_count, Trader { opinion: crowd.usual_opinion, keenness: 1 })
+  for (seat, wish) in wishes {
+    traders[seat].call = Call { wish, raised_at: 0, drops_at: 100 }
+  }
+
+  Session { ..Session(:wednesday, 0), pit: Market(traders) }
+}
+
+fn draw(edit session: Session, seats: [Int]) {
+  session.drop_rope()
+  for seat in seats { expect session.rope_in(seat) }
+}
+
+test "a loop that would empty the barrow needs a handshake, however well it pays" {
+  var session = session_with([
+    (0, :sell(spring(3))), (1, :sell(autumn(7))), (2, :buy(autumn(7))),
+    (5, :sell(spring(1))), (7, :buy(spring(4))),
+  ])
+  for seats in [[0][..], [1, 2]] {
+    draw(edit session, seats)
+    expect session.close() is none
+  }
+
+  expect session.pit.broker == Goods { coins: 20, spring: 3 }
+  draw(edit session, [5, 7])
+  expect session.links.values().map(it => it.words())
+    == ["sells 1 spring at 5", "buys 4 spring at 7"]
+  expect session.needs_handshake()
+  expect words.barrow_change(deal.proceeds(session.links)) == "You’d be rid of 3 spring."
+  expect session.close() is none and session.pit.broker == Goods { coins: 43 }
+}
+
+test "an even swap of seasons needs a handshake, and a loop that's refused doesn't" {
+  var session =
+    session_with([(0, :sell(autumn(3))), (4, :swap(spring(3), autumn(3))), (7, :sell(spring(5)))])
+  draw(edit session, [7])
+  expect not session.needs_handshake() and session.close() == :short_of_coins(5)
+  draw(edit session, [0])
+  expect session.close() is none
+  draw(edit session, [4])
+  expect session.needs_handshake()
 }
