@@ -53,8 +53,8 @@ session.stet, and those about the player's input are in app.stet and gesture.ste
 - **The newsboy reaches everyone.** Once he has set out, no deal or later bulletin ends his round,
   each trader takes in the news as he gets to them, and he has time to finish before the bell.
 - **Hands stay up until their time runs out,** unless the trader deals, backs out of a swap, or the
-  bell rings. Then they come down, and another wish has to wait for the clock's next tick. That's
-  a tenth of a second at most.
+  bell rings.
+- **Hands that come down stay down for a full second of the day's clock,** however they came down.
 - **The cart's load is exactly what was in your barrow,** season by season. Profit is what the purse
   gained, less a coin for each of those turnips, and having any limits you to one star.
 - **Each number from 1 to 9 has fingers that add up to it.**

@@ -43,18 +43,18 @@ pub fn Crowd.new(today: Day, seed: Int) -> Crowd { Crowd { today, rng: random.ne
 
 // Returns who raises their hands at this tick, if anyone does.
 pub fn Crowd.next_call(edit self, pit: Market, now: Int) -> (Seat, Call)? {
-  var idle = List<Seat>()
+  var ready = List<Seat>()
   for seat in 0..seat_count {
-    if pit.signal(seat) is none { idle.push(seat) }
+    if pit.traders[seat].is_ready() { ready.push(seat) }
   }
 
-  calling = seat_count - idle.size
+  calling = pit.traders.count(trader => trader.call is not none)
   if calling >= @today.crowding { return none }
 
   // A thin pit fills quickly, so that a fast player isn't left waiting.
   if not @rng.chance(if calling < 4 { 0.25 } else { 0.08 }) { return none }
   if @waiting.is_empty() { @think_of_wishes(pit.broker) }
-  seat = try @rng.choice(idle)
+  seat = try @rng.choice(ready)
   wish = try @waiting.pop()
   patience = (@today.patience + @rng.below(7)) * ticks_a_second
   (seat, Call { wish, raised_at: now, drops_at: now + patience })

@@ -53,14 +53,20 @@ pub fn Market.new(traders: [Trader]) -> Market {
 
 pub fn Market.signal(self, seat: Seat) -> Signal? { @traders[seat].signal() }
 
-// A trader whose hands are already up keeps to what they're saying.
+// A trader whose hands are already up keeps to what they're saying, and one who's resting waits.
 pub fn Market.raise_hands(edit self, seat: Seat, call: Call) {
-  if @traders[seat].call is none { @traders[seat].call = call }
+  if @traders[seat].is_ready() { @traders[seat].call = call }
+}
+
+pub fn Market.rest_for_a_tick(edit self) {
+  for edit trader in @traders {
+    if trader.rest > 0 { trader.rest -= 1 }
+  }
 }
 
 pub fn Market.drop_tired_hands(edit self, now: Int) {
   for edit trader in @traders {
-    if trader.call is some(call) and call.drops_at <= now { trader.call = none }
+    if trader.call is some(call) and call.drops_at <= now { trader.lower_hands() }
   }
 }
 
@@ -180,7 +186,7 @@ fn settle(edit traders: List<Trader>, links: Loop) {
     }
 
     traders[seat].gains = traders[seat].gains.plus(signals[at].gain())
-    traders[seat].call = none
+    traders[seat].lower_hands()
   }
 }
 

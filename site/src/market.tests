@@ -108,3 +108,21 @@ test "winter turnips are counted apart from the others" {
   market.close(loop_through(market, [0]))
   expect market.broker == Goods { coins: 20 - 8, winter: 2 }
 }
+
+test "a resting trader takes up no wish, but still hears news and sees deals" {
+  var market = market_with([(0, :sell(spring(2))), (1, :sell(autumn(2)))])
+  market.drop_tired_hands(100)
+  market.tell(0, :navy)
+  market.close(loop_through(market, [1]))
+  expect market.traders[0].opinion == Opinion { spring: 6, autumn: 2, winter: 8 }
+
+  call = Call { wish: :buy(spring(1)), raised_at: 100, drops_at: 300 }
+  for _ in 0..11 {
+    market.raise_hands(0, call)
+    expect market.signal(0) is none
+    market.rest_for_a_tick()
+  }
+
+  market.raise_hands(0, call)
+  expect market.signal(0) == Signal.buy(spring(1), 7)
+}

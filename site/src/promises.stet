@@ -2,7 +2,7 @@
 import ./goods { Good, Season }
 import ./opinion { News }
 import ./signal { Lot, Signal }
-import ./trader { Trader }
+import ./trader { Trader, full_rest }
 
 pub spec fn total(traders: [Trader], good: Good) -> Int {
   traders.sum(trader => trader.gains.amount(good))
@@ -12,11 +12,11 @@ pub spec fn is_same_mind(was: Trader, now: Trader) -> Bool {
   now.opinion == was.opinion and now.keenness == was.keenness
 }
 
-// A trader in the loop gets exactly what they signaled, and lowers their hands. Any other is left
-// alone.
+// A trader in the loop gets exactly what they signaled, and lowers their hands to rest. Any other
+// is left alone.
 pub spec fn has_settled(was: Trader, now: Trader, link: Signal?) -> Bool {
-  signal = link else return now.gains == was.gains and now.call == was.call
-  now.call is none and every good: Good {
+  signal = link else return now.gains == was.gains and now.call == was.call and now.rest == was.rest
+  now.call is none and now.rest == full_rest and every good: Good {
     now.gains.amount(good) == was.gains.amount(good) + signal.gain().amount(good)
   }
 }

@@ -42,6 +42,22 @@ pub type Session {
   }
   // Nothing ends his round early, and nobody on it is passed over.
   claim every method { carries_the_news(old self, self) }
+  // Hands that come down stay down for a full second of the clock.
+  claim every method {
+    every seat: Seat { gets_a_rest(old self, self, seat) }
+  }
+
+// However hands come down, a rest of over a second begins. Only the clock shortens it, and they
+// stay down until it's over.
+spec fn gets_a_rest(was: Session, session: Session, seat: Seat) -> Bool {
+  (before, trader) = (was.pit.traders[seat], session.pit.traders[seat])
+  if before.call is not none {
+    return trader.call == before.call or (trader.call is none and trader.rest > ticks_a_second)
+  }
+
+  left = before.rest - (session.now - was.now)
+  left <= 0 or (trader.call is none and trader.rest == left)
+}
 
 // Each trader who had yet to hear the news is either still waiting for it, or has just taken it in.
 spec fn carries_the_news(was: Session, session: Session) -> Bool {
@@ -132,8 +148,7 @@ pub fn Session.tick(edit self) {
     @round = newsboy.set_out(@today, @pit.traders, @now, edit @rng)
   }
 
-  // Hands go up before the news or the time brings any down, so that nobody goes straight from one
-  // wish to another.
+  @pit.rest_for_a_tick()
   if @crowd.next_call(@pit, @now) is some((seat, call)) { @pit.raise_hands(seat, call) }
   if @round is some(round) and round.listener(@now) is some(seat) { @pit.tell(seat, round.news) }
   @pit.drop_tired_hands(if @is_over() { Int.max_value() } else { @now })

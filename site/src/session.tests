@@ -121,14 +121,78 @@ test "deals that are made during his rounds don't keep the news from anyone" {
   expect visits == List.filled(deal.seat_count, today.bulletins)
 }
 
-// On each of these days, the crowd once gave the swapper a new wish in the same tick.
 test "a swapper who backs out lowers their hands before they wish for anything else" {
-  (seed, now, seat) = each((2, 870, 6), (5, 926, 7), (11, 312, 2))
-  var session = Session(:friday, seed)
-  while session.now < now - 1 { session.tick() }
-  expect session.pit.signal(seat) is some(:swap(_, _))
-  session.tick()
-  expect session.pit.signal(seat) is none
+  var back_outs = 0
+  for seed in 0..12 {
+    var session = Session(:friday, seed)
+    while not session.is_over() {
+      before = copy session.pit
+      session.tick()
+      round = session.round else continue
+      seat = round.listener(session.now) else continue
+      some(:swap(gives, _)) = before.signal(seat) else continue
+      if gives.season == round.news.season and round.news.shift > 0 {
+        expect session.pit.signal(seat) is none
+        back_outs += 1
+      }
+    }
+  }
+
+  expect back_outs >= 3
+}
+
+test "nobody needs a rest at the opening" (today: Day, seed: u16) {
+  expect Session(today, seed).pit.traders.all(trader => trader.rest == 0)
+}
+
+test "Ida and Cora rest for a second after Monday's lesson, whatever the crowd" (seed: u16) {
+  var session = Session(:monday, seed)
+  close_lesson(edit session)
+  for _ in 0..10 {
+    session.tick()
+    expect session.pit.signal(8) is none and session.pit.signal(2) is none
+  }
+}
+
+// Closes a loop between two traders whose wishes cancel out, if there are any.
+fn close_any_pair(edit session: Session) {
+  for first in 0..deal.seat_count {
+    for second in 0..first {
+      session.drop_rope()
+      is_pair = session.rope_in(first) and session.rope_in(second)
+      if is_pair and not session.needs_handshake() and session.close() is none { return }
+    }
+  }
+}
+
+// This watches only the hands, as a player would.
+test "over whole days, hands stay down for over a second, and some for no longer than they must" {
+  set_time_limit(120s)
+  today = Day.all[each(0..Day.all.size)]
+  var rests = List<Int>()
+  for seed in 0..8 {
+    var session = Session(today, seed), down_since = Map<Int, Int>()
+    if session.is_in_lesson() { close_lesson(edit session) }
+    while not session.is_over() {
+      (before, began) = (copy session.pit, session.now)
+      if seed > 0 and session.now % (3 * seed) == 0 { close_any_pair(edit session) }
+      dealt = copy session.pit
+      session.tick()
+      for seat in 0..deal.seat_count {
+        if before.signal(seat) is not none and dealt.signal(seat) is none {
+          down_since[seat] = began
+        }
+
+        if session.pit.signal(seat) is none {
+          if dealt.signal(seat) is not none { down_since[seat] = session.now }
+        } else if down_since.swap_remove(seat) is some(since) {
+          rests.push(session.now - since)
+        }
+      }
+    }
+  }
+
+  expect rests.size > 100 and rests.min() == 11
 }
 
 fn spring(count: Int) -> Lot { Lot { count, season: :spring } }

@@ -1,4 +1,5 @@
 // One trader: what they want, what their hands say, and what they've gained.
+import ./day { ticks_a_second }
 import ./goods { Goods }
 import ./opinion { News, Opinion }
 import ./signal { Lot, Signal }
@@ -16,11 +17,23 @@ pub data Call { wish: Wish, raised_at: Int, drops_at: Int }
 // The share of its time that the call has left.
 pub fn Call.patience(self, now: Int) -> F64 { F64(@drops_at - now) / F64(@drops_at - @raised_at) }
 
+// A deal is made between two ticks, so it takes one more to be sure of a full second.
+pub const full_rest = ticks_a_second + 1
+
 pub data Trader {
   opinion: Opinion,
   keenness: Keenness,
   call: Call? = none,
+  // How many ticks have to pass before their hands can go up again.
+  rest: Size = 0,
   gains: Goods = Goods {},
+}
+
+pub fn Trader.is_ready(self) -> Bool { @call is none and @rest == 0 }
+
+pub fn Trader.lower_hands(edit self) {
+  @call = none
+  @rest = full_rest
 }
 
 // Returns none while their hands are down.
@@ -50,7 +63,9 @@ pub fn Trader.after_seeing(self, seen: [Signal]) -> Trader {
 // A swapper has no price to revise, so they back out if what they offered has become dearer.
 pub fn Trader.after_news(self, news: News) -> Trader {
   backs_out = @signal() is some(:swap(gives, _)) and gives.season == news.season and news.shift > 0
-  Trader { ..self, opinion: @opinion.after_news(news), call: if backs_out { none } else { @call } }
+  var told = Trader { ..self, opinion: @opinion.after_news(news) }
+  if backs_out { told.lower_hands() }
+  told
 }
 
 // The same trader, making the same wish, names the same price until their opinion changes.
