@@ -242,3 +242,12 @@ test "an even swap of seasons needs a handshake, and a loop that's refused doesn
   draw(edit session, [4])
   expect session.needs_handshake()
 }
+
+test "a broken loop holds again once its trader returns to the very same signal" {
+  var session = session_with([(0, :sell(spring(3))), (4, :buy(spring(3)))])
+  draw(edit session, [0, 4])
+  session.pit.tell(4, :radishes)
+  expect session.pit.refusal(session.links) == :changed(4)
+  session.pit.tell(4, :duchess)
+  expect session.close() is none and session.pit.broker == Goods { coins: 27 }
+}
