@@ -1,4 +1,4 @@
-import test_tabs { BrowserTab, css, open_tab, wait }
+import test_tabs { BoundingBox, BrowserTab, css, open_tab, wait }
 
 // The sound is turned off, since it would move the test to Chromium, which is much slower.
 pub fn start(day_title: Str) -> BrowserTab {
@@ -137,4 +137,23 @@ pub fn buy_a_lot(tab: BrowserTab, season: Str) -> Int {
   }
 
   panic("nobody sold any that cheaply")
+}
+
+// Ropes in each trader as their hands go up, until the loop has so many. Some may have gone by then.
+pub fn rope_a_crowd(tab: BrowserTab, size: Int) {
+  for _ in 0..50 {
+    for seat in 0..10 {
+      if tab.count(css(".lasso")) == size { return }
+      if tab.count(css("#seat-{seat} .lasso")) == 0 { tab.press("abcdefghij"[seat..seat + 1]) }
+    }
+
+    wait(2s)
+  }
+
+  panic("too few hands went up")
+}
+
+pub fn is_inside(inner: BoundingBox, outer: BoundingBox) -> Bool {
+  outer.x <= inner.x <= inner.x + inner.width <= outer.x + outer.width
+    and outer.y <= inner.y <= inner.y + inner.height <= outer.y + outer.height
 }

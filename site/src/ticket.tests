@@ -1,5 +1,7 @@
-import test_tabs { css, wait }
-import ./helpers { label, pick, roped, start, text, wait_for_seller, wait_for_trader }
+import test_tabs { BoundingBox, BrowserTab, css, wait }
+import ./helpers {
+  is_inside, label, pick, rope_a_crowd, roped, start, text, wait_for_seller, wait_for_trader,
+}
 
 with test_tabs
 
@@ -119,4 +121,21 @@ test "a loop that the purse can't pay for says how many coins are missing" {
   tab.click("Shake on it")
   expect text(tab, "#verdict") == "No deal. You’re {cost - 8} coins short."
   expect text(tab, "#purse, #barrow") == "8 | 4 autumn" and roped(tab) == [seller]
+}
+
+fn expect_in_view(tab: BrowserTab, selector: Str, width: Int, height: Int) {
+  box = tab.bounding_box(css(selector))
+  expect is_inside(box, BoundingBox { x: 0.0, y: 0.0, width: F64(width), height: F64(height) })
+  expect is_inside(box, tab.bounding_box(css("aside")))
+}
+
+test "with nine in the loop, the total and the verdict are on the screen" {
+  set_time_limit(3m)
+  tab = start("Friday")
+  rope_a_crowd(tab, 9)
+  for (width, height) in [(844, 390), (1280, 800)] {
+    tab.resize(width, height)
+    expect_in_view(tab, ".total", width, height)
+    expect_in_view(tab, "#verdict", width, height)
+  }
 }
