@@ -1,18 +1,10 @@
 import test_tabs { BrowserTab, css, wait }
 import ./helpers {
-  label, pick, rope_a_changing_price, roped, start, text, wait_for_seller, wait_for_trader,
+  drag_through, label, pick, point_at_trader, rope_a_changing_price, roped, start, text, wait_for_seller, wait_for_trader,
 }
 import ./stage { Stage }
 
 with test_tabs
-
-fn point_at_trader(tab: BrowserTab, seat: Int) { tab.point_at(css("#seat-{seat}"), 95.0, 85.0) }
-
-fn drag_through(tab: BrowserTab, seats: [Int]) {
-  point_at_trader(tab, seats[0])
-  tab.pointer_down()
-  for seat in seats[1..] { point_at_trader(tab, seat) }
-}
 
 test "a drag that ends where it began closes the loop, once it's released" {
   tab = start("Tuesday")

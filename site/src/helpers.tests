@@ -28,6 +28,14 @@ pub fn pick(tab: BrowserTab, seats: [Int]) {
   for seat in seats { tab.click(css("#seat-{seat}")) }
 }
 
+pub fn point_at_trader(tab: BrowserTab, seat: Int) { tab.point_at(css("#seat-{seat}"), 95.0, 85.0) }
+
+pub fn drag_through(tab: BrowserTab, seats: [Int]) {
+  point_at_trader(tab, seats[0])
+  tab.pointer_down()
+  for seat in seats[1..] { point_at_trader(tab, seat) }
+}
+
 // The seats of those who are in the loop, in the order of the seats.
 pub fn roped(tab: BrowserTab) -> List<Int> {
   List.filled_by(10, seat => Int(seat)).filter(seat => tab.count(css("#seat-{seat} .lasso")) == 1)

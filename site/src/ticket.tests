@@ -1,6 +1,7 @@
 import test_tabs { BoundingBox, BrowserTab, css, wait }
 import ./helpers {
-  is_inside, label, pick, rope_a_crowd, roped, start, text, wait_for_seller, wait_for_trader,
+  drag_through, is_inside, label, pick, rope_a_crowd, roped, start, text, wait_for_seller,
+  wait_for_trader,
 }
 
 with test_tabs
@@ -138,4 +139,43 @@ test "with nine in the loop, the total and the verdict are on the screen" {
     expect_in_view(tab, ".total", width, height)
     expect_in_view(tab, "#verdict", width, height)
   }
+}
+
+const screens = [
+  (568, 320), (667, 375), (844, 390), (900, 500), (1024, 620), (1280, 800),
+  (320, 568), (390, 800), (768, 1024),
+]
+
+// An upright screen has the sum on the handshake, and no total on its ticket.
+fn expect_outcome_on_every_screen(tab: BrowserTab) {
+  for (width, height) in screens {
+    tab.resize(width, height)
+    expect_in_view(tab, "#verdict", width, height)
+    if width > height { expect_in_view(tab, ".total", width, height) }
+  }
+}
+
+test "the total and the verdict are in view on every screen, however many are in the loop" {
+  set_time_limit(5m)
+  tab = start("Friday")
+  for size in 1..=10 {
+    rope_a_crowd(tab, size)
+    expect_outcome_on_every_screen(tab)
+  }
+}
+
+test "the long verdict on a drag is in view too, under a lesson's coaching or the news" {
+  set_time_limit(3m)
+  tab = start("Tuesday")
+  if each(true, false) {
+    drag_through(tab, [8, 0, 8])
+  } else {
+    pick(tab, [8])
+    tab.click("Shake on it")
+    drag_through(tab, [0, 3, 0])
+  }
+
+  tab.pointer_up()
+  expect text(tab, "#verdict").ends_with("will make the deal.")
+  expect_outcome_on_every_screen(tab)
 }
