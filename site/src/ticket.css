@@ -18,13 +18,25 @@ li { display: flex; justify-content: space-between; gap: 0.5em; margin: 0; paddi
 .total { margin-top: 0.2rem; border-top: 2px solid var(--ink); font-weight: 700; }
 p { font: 1.1rem/1.35 var(--font-heading); }
 
-/* A phone has room for the verdict and a run of the signals. The sum is on the handshake. */
-@media (orientation: portrait) {
-  .ticket { position: relative; gap: 0.15rem; padding: 0.4rem 0.7rem; }
-  header { position: absolute; inset: 0.4rem 0.7rem auto auto; }
-  header:has(button) ~ p { padding-right: 6rem; }
-  h2, b, .total, .bounty { display: none; }
-  ul { display: flex; flex-wrap: wrap; gap: 0 0.9em; order: 1; font-size: 0.78rem; }
+/* If the ticket is too long, its lines scroll, and the total and the verdict stay where they are. */
+@media (orientation: landscape) {
+  .ticket { flex-shrink: 1; min-height: 0; }
+  ul { min-height: 2em; overflow-y: auto; }
+  .total { position: sticky; bottom: 0; background: var(--paper); }
+}
+
+@media (orientation: portrait), (max-height: 30rem) {
+  .ticket { gap: 0.15rem; padding: 0.4rem 0.7rem; }
+  ul { font-size: 0.78rem; }
   li { padding: 0; }
   p { font-size: 0.95rem; line-height: 1.25; }
+}
+
+/* An upright phone has room for the verdict and a run of the signals. The sum is on the handshake. */
+@media (orientation: portrait) {
+  .ticket { position: relative; }
+  header { position: absolute; inset: 0.4rem 0.7rem auto auto; }
+  header:has(button) ~ p::before { content: ""; float: right; width: 6rem; height: 1lh; }
+  h2, b, .total, .bounty { display: none; }
+  ul { display: flex; flex-wrap: wrap; gap: 0 0.9em; order: 1; }
 }

@@ -2,11 +2,12 @@
 import ./cast
 import ./deal
 import ./game
+import ./keys
 import ./words
 
 pub view Ticket() {
   <section class="ticket" aria-label="Your ticket">
-    <header>
+    <header on.keydown={keys.keep_enter(event)}>
       <h2>"Your ticket"</h2>
       if not game.links.is_empty() {
         <button class="link" on.click={game.drop_rope()}>"Drop the rope"</button>

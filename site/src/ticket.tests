@@ -179,3 +179,19 @@ test "the long verdict on a drag is in view too, under a lesson's coaching or th
   expect text(tab, "#verdict").ends_with("will make the deal.")
   expect_outcome_on_every_screen(tab)
 }
+
+test "lines that don't fit can be scrolled to, and Enter still shakes afterward" {
+  set_time_limit(3m)
+  tab = start("Friday")
+  rope_a_crowd(tab, 9)
+  tab.resize(568, 320)
+  last_line = css(".ticket li:nth-child(9)")
+  expect tab.bounding_box(last_line).y > tab.bounding_box(css(".total")).y
+  tab.scroll_by(css(".ticket ul"), 0.0, 500.0)
+  expect is_inside(tab.bounding_box(last_line), tab.bounding_box(css(".ticket ul")))
+  expect not tab.bounding_box(last_line).overlaps(tab.bounding_box(css(".total")))
+
+  // A list that scrolls can take the focus.
+  tab.press_in(css(".ticket ul"), "enter")
+  expect text(tab, "#verdict").lower_ascii().contains("deal")
+}

@@ -15,6 +15,9 @@ aside {
   overflow-y: auto;
 }
 
+/* The reminder may be pushed off the screen, but these never are. */
+.papers { display: flex; flex: 1 0 auto; flex-direction: column; gap: inherit; max-height: 100%; }
+
 .bell {
   position: fixed;
   inset: 0;
@@ -30,6 +33,10 @@ aside {
 .swinging :global(svg) { width: 9rem; height: 9rem; }
 
 @keyframes swing { from { rotate: -18deg; } to { rotate: 18deg; } }
+
+@media (max-height: 30rem) {
+  aside { gap: 0.35rem; padding: 0.5rem 0.5rem 0.5rem 0.25rem; }
+}
 
 @media (orientation: portrait) {
   .trading { grid-template: "bar" auto "hall" minmax(0, 1fr) "side" 8.5rem / minmax(0, 1fr); }

@@ -5,7 +5,6 @@ import ./bulletin { Gazette }
 import ./game
 import ./guide { Coach, FingerCode }
 import ./handbook { Handbook }
-import ./keys
 import ./memory
 import ./pit { Pit }
 import ./ticket { Ticket }
@@ -30,9 +29,11 @@ pub view Trading() {
       </button>
     </Bar>
     <div class="hall"><Pit/></div>
-    <aside on.keydown={keys.keep_enter(event)}>
-      if game.current.is_in_lesson() { <Coach today={game.current.today}/> } else { <Gazette/> }
-      <Ticket/>
+    <aside>
+      <div class="papers">
+        if game.current.is_in_lesson() { <Coach today={game.current.today}/> } else { <Gazette/> }
+        <Ticket/>
+      </div>
       <div class="reminder"><FingerCode/></div>
     </aside>
     if game.phase == :paused { <Pause/> }
