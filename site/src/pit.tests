@@ -1,5 +1,5 @@
-import test_tabs { BrowserTab, css, wait }
-import ./helpers { colored, label, pick, start, text }
+import test_tabs { BoundingBox, BrowserTab, becomes_true, css, wait }
+import ./helpers { colored, is_inside, label, pick, start, text }
 
 with test_tabs
 
@@ -97,4 +97,28 @@ test "the numbers are written on the gloves until Wednesday" {
   wait(3s)
   hands = tab.count(css(".pit .hand"))
   expect hands > 0 and tab.count(css(".pit .hand text")) == if is_written { hands } else { 0 }
+}
+
+fn expect_whole_lasso(tab: BrowserTab, seat: Int) {
+  // The box goes through the middle of the rope, which is 13 thick round a coil that's 236 wide.
+  coil = tab.bounding_box(css("#seat-{seat} .lasso .edge"))
+  rope = coil.width * 13.0 / 236.0
+  lasso = BoundingBox {
+    x: coil.x - rope / 2.0,
+    y: coil.y - rope / 2.0,
+    width: coil.width + rope,
+    height: coil.height + rope,
+  }
+
+  expect is_inside(lasso, tab.bounding_box(css(".pit > svg")))
+}
+
+test "the lasso round Fergus isn't cut off at the foot of the pit" {
+  set_time_limit(3m)
+  tab = start("Friday")
+  tab.set_reduced_motion(true)
+  tab.resize(1280, 800)
+  expect becomes_true(100s, () => not label(tab, 5).contains("resting"))
+  pick(tab, [5])
+  expect_whole_lasso(tab, 5)
 }
