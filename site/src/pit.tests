@@ -1,5 +1,5 @@
 import test_tabs { BoundingBox, BrowserTab, becomes_true, css, wait }
-import ./helpers { colored, is_inside, label, pick, start, text }
+import ./helpers { colored, is_inside, label, pick, rope_a_crowd, start, text }
 
 with test_tabs
 
@@ -121,4 +121,16 @@ test "the lasso round Fergus isn't cut off at the foot of the pit" {
   expect becomes_true(100s, () => not label(tab, 5).contains("resting"))
   pick(tab, [5])
   expect_whole_lasso(tab, 5)
+}
+
+test "every trader's lasso is whole, in both shapes of the pit" {
+  set_time_limit(5m)
+  tab = start("Friday")
+  tab.set_reduced_motion(true)
+  rope_a_crowd(tab, 10)
+  (width, height) = each((390, 800), (844, 390), (1280, 800))
+  tab.resize(width, height)
+  for seat in 0..10 { expect_whole_lasso(tab, seat) }
+  window = BoundingBox { x: 0.0, y: 0.0, width: F64(width), height: F64(height) }
+  expect is_inside(tab.bounding_box(css(".pit > svg")), window)
 }
