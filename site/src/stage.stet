@@ -13,10 +13,10 @@ pub fn Point.distance(self, other: Point) -> F64 { (@x - other.x).hypot(@y - oth
 
 pub fn Point.svg(self) -> Text { "{@x.to_fixed(0)} {@y.to_fixed(0)}" }
 
-// The pit is wide on a desk, and tall on a phone.
+// The pit is wide on a desk, and tall on a phone. Each has just room for the outermost lassos.
 pub table Stage | width: F64 | height: F64 {
-  wide          | 1160.0     | 840.0
-  tall          | 740.0      | 1080.0
+  wide          | 1160.0     | 856.0
+  tall          | 740.0      | 1096.0
 }
 
 pub fn Stage.view_box(self) -> Text { "{-@width / 2.0} {-@height / 2.0} {@width} {@height}" }
