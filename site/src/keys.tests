@@ -1,4 +1,4 @@
-import test_tabs { becomes_true, css, open_tab }
+import test_tabs { becomes_true, css, open_tab, wait }
 import ./helpers { label, roped, start, text }
 
 with test_tabs
@@ -49,4 +49,23 @@ test "a key that's held down ropes its trader in just once" {
   tab.key_repeat("i")
   tab.key_up("i")
   expect roped(tab) == [8]
+}
+
+test "initials work with Shift held" {
+  tab = start("Monday")
+  for key in ["shift+i", "shift+c", "enter"] { tab.press(key) }
+  expect text(tab, "#purse") == "27"
+}
+
+test "P ends a pause, in which nobody has rested" {
+  tab = start("Monday")
+  for key in ["i", "c", "enter", "p"] { tab.press(key) }
+  wait(5s)
+  expect tab.is_visible("Paused")
+  tab.press("p")
+  wait(900ms)
+  expect not tab.is_visible("Paused")
+  expect label(tab, 8) == "Ida is resting" and label(tab, 2) == "Cora is resting"
+  wait(100ms)
+  expect text(tab, "#clock") == "1:14"
 }
