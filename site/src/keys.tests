@@ -33,13 +33,17 @@ test "the keys leave the front page alone" {
   expect text(tab, "h1") == "Friday"
 }
 
-test "each initial ropes in its own trader, and no other" {
+test "each initial ropes in its own trader and no other, and lets them go, with Shift or without" {
+  set_time_limit(3m)
   tab = start("Friday")
+  held = each("", "shift+")
   for seat in 0..10 {
     expect becomes_true(100s, () => not label(tab, seat).contains("resting"))
-    tab.press(text(tab, "#seat-{seat} .name").first_bytes(1).lower_ascii())
+    key = held + text(tab, "#seat-{seat} .name").first_bytes(1).lower_ascii()
+    tab.press(key)
     expect roped(tab) == [seat]
-    tab.press("escape")
+    tab.press(key)
+    expect roped(tab).is_empty()
   }
 }
 
@@ -68,4 +72,43 @@ test "P ends a pause, in which nobody has rested" {
   expect label(tab, 8) == "Ida is resting" and label(tab, 2) == "Cora is resting"
   wait(100ms)
   expect text(tab, "#clock") == "1:14"
+}
+
+type Pausing = key | button | hiding
+
+test "P ends any pause, wherever the focus is, and leaves the loop and the keys as they were" {
+  set_time_limit(3m)
+  tab = start("Monday")
+  tab.press("i")
+  key = each("p", "shift+p")
+  for how in Pausing.all {
+    for focused in ["dialog .primary", "dialog button:not(.primary)", "dialog input"] {
+      match how {
+        :key => tab.press(key)
+        :button => tab.click("Pause")
+        :hiding => {
+          tab.hide()
+          tab.show()
+        }
+      }
+
+      for other in ["i", "shift+c", "ctrl+p"] { tab.press_in(css(focused), other) }
+      expect tab.is_visible("Paused")
+      tab.press(key)
+      expect not tab.is_visible("Paused") and roped(tab) == [8]
+    }
+  }
+
+  for next in ["c", "enter"] { tab.press(next) }
+  expect text(tab, "#purse") == "27"
+}
+
+test "a P that's held down begins or ends a pause just once" {
+  tab = start("Monday")
+  for is_paused in [true, false] {
+    tab.key_down("p")
+    tab.key_repeat("p")
+    tab.key_up("p")
+    expect tab.is_visible("Paused") == is_paused
+  }
 }
