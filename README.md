@@ -17,7 +17,8 @@ It's written in Stet, whose pages are experimental. It has been tried only in Ch
   season, and a white one is the price of each. A swapper gives what's on the left glove for what's
   on the right.
 - **Draw a loop.** Drag through traders and back to the first, or tap them and press "Shake on it".
-  On a keyboard, a trader's initial ropes them in, Enter shakes, Escape drops the rope and P pauses.
+  On a keyboard, a trader's initial ropes them in, Enter shakes, Escape drops the rope, and P
+  begins or ends a pause. The letters work with Shift too.
 - **Let go to deal,** if the loop's turnips cancel out exactly, in every season. If it would put
   turnips in your barrow or take any out, letting go trades nothing. The loop stays drawn and the
   clock goes on, and you can change the loop, drop the rope or press "Shake on it".

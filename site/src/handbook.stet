@@ -6,8 +6,8 @@ import ./keys
 import ./memory
 
 // The children are the dialog's buttons.
-pub view Handbook(title: Str, on.close, children: view()) {
-  <Dialog class="handbook" aria-label={title} on.close={on.close()}>
+pub view Handbook(title: Str, on.close, children: view(), ...dialog) {
+  <Dialog class="handbook" aria-label={title} on.close={on.close()} ...>
     <header>
       <h2>{title}</h2>
       <div class="row">children()</div>

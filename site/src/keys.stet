@@ -10,10 +10,16 @@ pub type Action = rope(Seat) | shake | drop_rope | pause
 pub const general: List<Command<Action>> = [
   Command { id: :shake, label: "Shake on it", keys: "enter" },
   Command { id: :drop_rope, label: "Drop the rope", keys: "escape" },
-  Command { id: :pause, label: "Pause", keys: "p" },
+  Command { id: :pause, label: "Pause, or go on", keys: "p" },
 ]
 
-const commands = general + List.filled_by(seat_count, seat => trader_command(seat))
+const unshifted = general + List.filled_by(seat_count, seat => trader_command(seat))
+
+// A letter does the same with Shift held.
+const commands = unshifted
+  + unshifted.filter(it => it.keys.size == 1).map(it => Command { ..it, keys: "shift+{it.keys}" })
+
+const paused_commands = commands.filter(it => it.id == :pause)
 
 fn trader_command(seat: Seat) -> Command<Action> {
   Command {
@@ -26,8 +32,12 @@ fn trader_command(seat: Seat) -> Command<Action> {
 var listener = shortcuts.Listener()
 
 pub fn press(event: KeyEvent) {
-  if game.phase != :trading or event.repeat { return }
-  if @listener.press(event, commands) is some(chosen) { carry_out(chosen) }
+  if event.repeat { return }
+  if game.phase == :paused {
+    if @listener.press(event, paused_commands) is not none { game.resume() }
+  } else if game.phase == :trading and @listener.press(event, commands) is some(chosen) {
+    carry_out(chosen)
+  }
 }
 
 fn carry_out(chosen: Action) {

@@ -5,6 +5,7 @@ import ./bulletin { Gazette }
 import ./game
 import ./guide { Coach, FingerCode }
 import ./handbook { Handbook }
+import ./keys
 import ./memory
 import ./pit { Pit }
 import ./ticket { Ticket }
@@ -41,8 +42,9 @@ pub view Trading() {
   </div>
 }
 
+// A key never leaves a dialog, so the page's own handler wouldn't hear P.
 view Pause() {
-  <Handbook title="Paused" on.close={game.resume()}>
+  <Handbook title="Paused" on.close={game.resume()} on.keydown={keys.press(event)}>
     <button on.click={game.leave()}>"Give up the day"</button>
     <button class="primary" autofocus on.click={game.resume()}>"Back to the pit"</button>
   </Handbook>
