@@ -35,6 +35,8 @@ session.stet, and those about the player's input are in app.stet and gesture.ste
   in it is making the signal that they were roped in on, and you can make up what doesn't cancel out.
   Otherwise nothing in the market changes, and the reason that it gives is true. A loop that's
   refused for a changed signal is dropped whole.
+- **A broken loop holds again if its trader returns to the very same signal** before you try to
+  close it, since everyone then gets what they signal.
 - **Letting go of a drag never changes what's in your barrow.** Any deal that it makes cancels out
   in every season. That it does make such a deal is only tested.
 - **Only you change the loop.** A trader is held to the signal that they were roped in on until
@@ -78,6 +80,10 @@ The rest is only tested:
 - What the page shows. Tests count the drawn fingers, and read back each glove's color and emblem,
   the marks on those who have heard the news, the ticket, the purse, the barrow, the patience bars,
   the rope, the newsboy's place, the pile at the house and the final sums.
+- That the ticket's total and verdict are in view, on nine sizes of screen, and that every lasso is
+  whole, in both shapes of the pit.
+- That a pause doesn't count toward a rest, that nobody needs one at the opening, and that hands do
+  go up again once it's over.
 - Dragging, tapping, the keys, pausing and the saved records. A broken loop is closed by a drag, by
   the button and by Enter, to see that nobody trades.
 - That the clock keeps real time when the browser's timers are late, which test/clock.py tries.
@@ -101,12 +107,12 @@ and not by people playing.
 - A loop that cancels out exactly earns a bounty of a coin for each pair of traders in it.
 - A changed price breaks a loop even if the change is in your favor. Let that trader go, and rope
   them in again.
-- A broken loop holds again if its trader returns to the very same signal before you try to close
-  it, since everyone then gets what they signal.
 - A passing rope catches only the head, the body and the middle of the board, so that it can pass
   between neighbors. It may miss a trader's fingers, or catch a bystander.
-- Hands that come down stay down for at least a second of the day's clock, so a pause doesn't count.
-  Nobody needs a rest at the opening, and a resting trader still hears news and sees deals.
+- A pause doesn't count toward a trader's rest, and nobody needs one at the opening. A resting
+  trader still hears news and sees deals.
+- The ticket's total and verdict stay in view, and its lines scroll if they don't fit. An upright
+  screen has no total on its ticket, and shows a good loop's sum on the handshake.
 - If a key or a button takes anyone out of the loop during a drag, the drag is over.
 - The clock stops for a pause, and for as long as the device is frozen.
 - A swapper names no price, and backs out on hearing that what they offer has become dearer.

@@ -49,3 +49,11 @@ test "the numbers can be kept on the gloves for good" {
   seller = wait_for_trader(tab, "sells")
   expect tab.count(css("#seat-{seller} .hand text")) == 2
 }
+
+test "the rules say when letting go makes a deal, and P doesn't close them on the front page" {
+  tab = open_tab("/")
+  tab.click("How to play")
+  tab.press("p")
+  expect text(tab, ".handbook li:first-child")
+    .contains("Letting go makes the deal only if the turnips cancel out in every season.")
+}
