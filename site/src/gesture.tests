@@ -1,6 +1,7 @@
 import test_tabs { BrowserTab, css, wait }
 import ./helpers {
-  drag_through, label, pick, point_at_trader, rope_a_changing_price, roped, start, text, wait_for_seller, wait_for_trader,
+  drag_through, label, pick, point_at_trader, rope_a_changing_price, roped, start, text,
+  wait_for_seller, wait_for_trader,
 }
 import ./stage { Stage }
 

@@ -147,7 +147,7 @@ pub fn buy_a_lot(tab: BrowserTab, season: Str) -> Int {
   panic("nobody sold any that cheaply")
 }
 
-// Ropes in each trader as their hands go up, until the loop has so many. Some may have gone by then.
+// Ropes in each trader as their hands go up, until the loop has so many. Some may drop meanwhile.
 pub fn rope_a_crowd(tab: BrowserTab, size: Int) {
   for _ in 0..50 {
     for seat in 0..10 {
