@@ -152,6 +152,10 @@ pub fn Session.tick(edit self) {
   if @crowd.next_call(@pit, @now) is some((seat, call)) { @pit.raise_hands(seat, call) }
   if @round is some(round) and round.listener(@now) is some(seat) { @pit.tell(seat, round.news) }
   @pit.drop_tired_hands(if @is_over() { Int.max_value() } else { @now })
+  prove every seat: Seat {
+    (was, trader) = ((old @pit).traders[seat], @pit.traders[seat])
+    was.call is none or trader.call is none or trader.call == was.call
+  }
 }
 
 // Returns false if the trader is resting, or is in the loop already.
