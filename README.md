@@ -22,8 +22,34 @@ It's written in Stet, whose pages are experimental. It has been tried only in Ch
 - **Let go to deal,** if the loop's turnips cancel out exactly, in every season. If it would put
   turnips in your barrow or take any out, letting go trades nothing. The loop stays drawn and the
   clock goes on, and you can change the loop, drop the rope or press "Shake on it".
-- **Play the week.** Each day takes two minutes at most. Monday and Tuesday open with a lesson. From
-  Wednesday the numbers aren't written on the gloves, unless you turn them on under "How to play".
+- **Play a single day, or a whole week.** Each day takes two minutes at most. Monday and Tuesday
+  open with a lesson. From Wednesday the numbers aren't written on the gloves, unless you turn them
+  on under "How to play".
+
+## A whole week
+
+"Start a week" plays Monday to Friday in order, each day once. Monday opens with 20 coins and an
+empty barrow. Single days never change a week, and a week's days never change their bests.
+
+- **Overnight,** in this order:
+  1. The cart delivers everything in the barrow at a coin each, even turnips that it has carried
+     before.
+  2. The carter takes that charge, and anything already owed, from the purse. What the purse can't
+     cover stays owed, without interest. He collects only at a bell.
+  3. Supper uses up one turnip of each season that was delivered.
+  4. The next day opens with the remaining coins and turnips. The traders start afresh.
+- **A day's profit** is the purse at the bell, less that morning's purse, less that evening's
+  carting, paid or not. Paying an old debt doesn't count again. Its stars follow the usual rules.
+- **The tip.** From Monday to Thursday, at 0:20, you're told tomorrow's first headline. It's drawn
+  at random, about a season that's traded today, and it always comes true at the usual time of the
+  first bulletin, whatever prices have done. Traders learn it only when the newsboy reaches them.
+- **Friday's account** lists the five days. Profits of 310, 620 and 930 earn the week's three stars.
+  Any turnip in the barrow at Friday's bell limits the week to one star, but earlier deliveries
+  don't. The front page shows the best profit and the most stars of any finished week.
+- **Coming back.** The browser keeps the week from its start, and a day counts the moment its bell
+  rings. Reloading or giving up during a day goes back to that morning, with the same story due.
+  Starting over asks first. If another tab has meanwhile counted that day or replaced the week, this
+  tab's day doesn't count, and its evening says so.
 
 ## The rules that it keeps
 
@@ -102,7 +128,7 @@ and not by people playing.
 
 ## Where the brief was silent
 
-- You start each day with 20 coins. A lot is traded whole, and a loop may have just one trader.
+- A single day starts with 20 coins. A lot is traded whole, and a loop may have just one trader.
 - Spare turnips go in your barrow, and a later loop can use them. You can't sell what you don't have.
 - A loop that cancels out exactly earns a bounty of a coin for each pair of traders in it.
 - A changed price breaks a loop even if the change is in your favor. Let that trader go, and rope
