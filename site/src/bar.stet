@@ -9,6 +9,7 @@ import ./stars { StarRow }
 import ./words
 
 pub view Bar(children: view()) {
+  live opening = game.current.pit.opening
   live broker = game.current.pit.broker
   live seconds = game.current.seconds_left()
 
@@ -20,8 +21,8 @@ pub view Bar(children: view()) {
       </div>
       <div><dt>"Purse"</dt><dd id="purse">"{@broker.coins}"</dd></div>
       <div>
-        <dt id="goal">{goal(game.current.today, @broker)}</dt>
-        <dd><StarRow earned={reckoning.stars(game.current.today, @broker)}/></dd>
+        <dt id="goal">{goal(game.current.today, @opening, @broker)}</dt>
+        <dd><StarRow earned={reckoning.stars(game.current.today, @opening, @broker)}/></dd>
       </div>
       <div class.laden={not @broker.has_no_turnips()}>
         <dt>"Barrow"</dt>
@@ -45,8 +46,8 @@ view Heap(season: Season, count: Int) {
   </span>
 }
 
-fn goal(today: Day, broker: Goods) -> Text {
-  profit = reckoning.profit(broker)
+fn goal(today: Day, opening: Goods, broker: Goods) -> Text {
+  profit = reckoning.profit(opening, broker)
   target = reckoning.targets(today).first_where(it => it > profit) else return "Stars"
   "{target - profit} to go"
 }

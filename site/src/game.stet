@@ -114,8 +114,8 @@ fn sound_tick() {
 fn ring_bell() {
   claim Session.drop_rope called
 
-  (today, broker) = (@current.today, @current.pit.broker)
-  memory.remember(today, reckoning.profit(broker), reckoning.stars(today, broker))
+  (today, opening, broker) = (@current.today, @current.pit.opening, @current.pit.broker)
+  memory.remember(today, reckoning.profit(opening, broker), reckoning.stars(today, opening, broker))
   drop_rope()
   @phase = :bell
   sound.bell()

@@ -6,6 +6,9 @@ pub type Good = coins | turnips(Season)
 // What someone holds, or a change to it. All the amounts are whole numbers.
 pub data Goods { coins: Int = 0, spring: Int = 0, autumn: Int = 0, winter: Int = 0 }
 
+// What the broker can hold, which is never less than nothing.
+pub type Stock = Goods where it.coins >= 0 and it.spring >= 0 and it.autumn >= 0 and it.winter >= 0
+
 pub fn Goods.of(season: Season, count: Int) -> Goods {
   match season {
     :spring => Goods { spring: count }

@@ -3,13 +3,13 @@ import ./cottage { Cottage }
 import ./day { Day }
 import ./game
 import ./goods { Goods }
-import ./market { opening_purse }
 import ./reckoning
 import ./stars { StarRow }
 import ./words
 
 pub view Home() {
   live today = game.current.today
+  live opening = game.current.pit.opening
   live broker = game.current.pit.broker
 
   <div class="home">
@@ -19,10 +19,10 @@ pub view Home() {
       // The focus isn't put on a button, which an Enter meant for one last deal would press.
       <h1 tabindex="-1" autofocus>{heading(@broker)}</h1>
       <p class="story">{story(@broker.all_turnips())}</p>
-      <Sums broker={@broker} deal_count={game.current.deals.size}/>
+      <Sums opening={@opening} broker={@broker} deal_count={game.current.deals.size}/>
       <div class="rating">
-        <StarRow earned={reckoning.stars(@today, @broker)}/>
-        <p id="advice">{advice(@today, @broker)}</p>
+        <StarRow earned={reckoning.stars(@today, @opening, @broker)}/>
+        <p id="advice">{advice(@today, @opening, @broker)}</p>
       </div>
       <footer>
         if @today.next() is some(tomorrow) {
@@ -35,19 +35,21 @@ pub view Home() {
   </div>
 }
 
-view Sums(broker: Goods, deal_count: Int) {
+view Sums(opening: Goods, broker: Goods, deal_count: Int) {
   <dl>
     <div>
       <dt>"Purse after {deal_count.with_noun("deal", "deals")}"</dt><dd>"{broker.coins}"</dd>
     </div>
-    <div><dt>"What you came with"</dt><dd>{words.signed(-opening_purse)}</dd></div>
+    <div><dt>"What you came with"</dt><dd>{words.signed(-opening.coins)}</dd></div>
     if not broker.has_no_turnips() {
       <div>
         <dt>"Carting {words.turnips(broker)}"</dt>
         <dd>{words.signed(-reckoning.carting(broker))}</dd>
       </div>
     }
-    <div class="total"><dt>"Profit"</dt><dd>{words.signed(reckoning.profit(broker))}</dd></div>
+    <div class="total">
+      <dt>"Profit"</dt><dd>{words.signed(reckoning.profit(opening, broker))}</dd>
+    </div>
   </dl>
 }
 
@@ -65,8 +67,8 @@ table story(turnips: Int) -> Str {
   else    => "Your house is believed to be behind them. The mapmakers have been told."
 }
 
-fn advice(today: Day, broker: Goods) -> Text {
-  earned = reckoning.stars(today, broker)
+fn advice(today: Day, opening: Goods, broker: Goods) -> Text {
+  earned = reckoning.stars(today, opening, broker)
   if earned == 1 and not broker.has_no_turnips() {
     return "It takes an empty barrow to earn more than one star."
   }

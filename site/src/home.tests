@@ -2,6 +2,7 @@ import test_tabs { css, wait }
 import ./helpers {
   buy_a_lot, colored, pick, start, text, trade_a_pair, trade_through_monday, wait_for_trader,
 }
+import ./market { fresh_start }
 
 with test_tabs
 
@@ -44,9 +45,9 @@ test "a loop that's still open at the bell comes to nothing" {
 }
 
 test "the advice says what stands between the broker and the next star" {
-  expect advice(:monday, Goods { coins: 60 }) == "A profit of 80 earns the next star."
-  expect advice(:monday, Goods { coins: 200, spring: 1 }).contains("empty barrow")
-  expect advice(:monday, Goods { coins: 200 }).contains("for years")
+  expect advice(:monday, fresh_start, Goods { coins: 60 }) == "A profit of 80 earns the next star."
+  expect advice(:monday, fresh_start, Goods { coins: 200, spring: 1 }).contains("empty barrow")
+  expect advice(:monday, fresh_start, Goods { coins: 200 }).contains("for years")
 }
 
 test "the barrow and the pile keep the seasons apart" {

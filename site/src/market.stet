@@ -1,12 +1,13 @@
 // The traders and the broker, who is the player. Only this file can move goods or change a mind.
 import ./deal { Loop, Seat, seat_count }
-import ./goods { Good, Goods, Season }
+import ./goods { Good, Goods, Season, Stock }
 import ./opinion { News }
 import ./promises { has_settled, is_fair, is_same_mind, total }
 import ./signal { Signal }
 import ./trader { Call, Trader }
 
-pub const opening_purse = 20
+// What a single day opens with, and so does a week.
+pub const fresh_start = Goods { coins: 20 }
 
 pub type Refusal =
   | too_late
@@ -17,6 +18,8 @@ pub type Refusal =
 
 pub type Market {
   pub readonly traders: List<Trader>,
+  // What the broker came with this morning.
+  pub readonly opening: Stock,
   pub readonly broker: Goods,
   pub readonly bounties: Int,
 }
@@ -24,8 +27,9 @@ pub type Market {
   // No turnip is ever made or lost, and no coin is but for the bounties.
   claim every good: Good {
     @broker.amount(good) + total(@traders, good)
-      == if good == :coins { opening_purse + @bounties } else { 0 }
+      == @opening.amount(good) + (if good == :coins { @bounties } else { 0 })
   }
+  claim every method { @opening == old @opening }
   // The broker never owes anything.
   claim every good: Good { @broker.amount(good) >= 0 }
   // Only a deal moves goods, and only a deal or news changes a mind.
@@ -41,12 +45,13 @@ pub spec fn has_same_minds(was: Market, now: Market) -> Bool {
   every seat: Seat { is_same_mind(was.traders[seat], now.traders[seat]) }
 }
 
-pub fn Market.new(traders: [Trader]) -> Market {
+pub fn Market.new(traders: [Trader], opening: Stock = fresh_start) -> Market {
   require traders.size == seat_count
 
   Market {
     traders: traders.map(trader => Trader { ..trader, gains: Goods {} }),
-    broker: Goods { coins: opening_purse },
+    opening,
+    broker: opening,
     bounties: 0,
   }
 }

@@ -3,9 +3,9 @@ import random { Rng }
 import ./crowd { Crowd }
 import ./day { Day, ticks_a_second }
 import ./deal { Loop, Seat }
-import ./goods { Season }
+import ./goods { Season, Stock }
 import ./lesson
-import ./market { Market, Refusal, has_same_goods }
+import ./market { Market, Refusal, fresh_start, has_same_goods }
 import ./newsboy { Round }
 import ./promises { backs_out, has_settled, is_fair }
 
@@ -27,6 +27,8 @@ pub type Session {
   claim every method {
     every seat, signal in old @links { not @links.has(seat) or @links.get(seat) == signal }
   }
+  // Profit is always measured from the same morning.
+  claim every method { @pit.opening == old @pit.opening }
   // Only the player changes the loop.
   claim every method except [rope_in, let_go, drop_rope, close] { identical(@links, old @links) }
   // Drawing it does nothing else.
@@ -71,11 +73,14 @@ spec fn carries_the_news(was: Session, session: Session) -> Bool {
   }
 }
 
-pub fn Session.new(today: Day, seed: Int) -> Session {
+pub fn Session.new(today: Day, seed: Int, opening: Stock = fresh_start) -> Session {
+  claim result.today == today and result.pit.opening == opening and result.pit.broker == opening
+
   var rng = random.new(seed)
   var traders = crowd.gather(edit rng)
   lesson.prepare(today, edit traders)
-  Session { today, pit: Market(traders), crowd: Crowd(today, rng.below(1_000_000_000)), rng }
+  pit = Market(traders, opening)
+  Session { today, pit, crowd: Crowd(today, rng.below(1_000_000_000)), rng }
 }
 
 pub fn Session.is_over(self) -> Bool {

@@ -251,3 +251,11 @@ test "a broken loop holds again once its trader returns to the very same signal"
   session.pit.tell(4, :duchess)
   expect session.close() is none and session.pit.broker == Goods { coins: 27 }
 }
+
+test "turnips that a day opens with are traded like any others" {
+  var session = Session(:tuesday, 0, Goods { coins: 2, spring: 4 })
+  draw(edit session, [8])
+  expect session.close() == :short_of_coins(10)
+  draw(edit session, [3])
+  expect session.close() is none and session.pit.broker == Goods { coins: 23, spring: 1 }
+}
