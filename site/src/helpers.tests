@@ -1,4 +1,6 @@
 import test_tabs { BoundingBox, BrowserTab, css, open_tab, wait }
+import ./goods { Goods }
+import ./week { Week }
 
 // The sound is turned off, since it would move the test to Chromium, which is much slower.
 pub fn start(day_title: Str) -> BrowserTab {
@@ -164,4 +166,11 @@ pub fn rope_a_crowd(tab: BrowserTab, size: Int) {
 pub fn is_inside(inner: BoundingBox, outer: BoundingBox) -> Bool {
   outer.x <= inner.x <= inner.x + inner.width <= outer.x + outer.width
     and outer.y <= inner.y <= inner.y + inner.height <= outer.y + outer.height
+}
+
+// A week whose bells have found the broker with these goods, after one deal a day.
+pub fn week_after(bells: [Goods]) -> Week {
+  var week = Week()
+  for bell in bells { week.close_day(bell, 1) }
+  week
 }

@@ -1,0 +1,88 @@
+// A week of trading, in which each day opens with what the last one left.
+import ./day { Day }
+import ./goods { Season, Stock }
+import ./market { fresh_start }
+import ./night { Night }
+import ./reckoning { Stars }
+
+// The profit that each of the week's three stars takes.
+pub const star_targets: List<Int> = [310, 620, 930]
+
+// One day's line in the week's account.
+pub data Entry { deals: Size, delivered: Int, profit: Int, stars: Stars }
+
+pub type Week {
+  // The days that have been counted, from Monday on.
+  pub readonly ledger: List<Entry>,
+  // What the next day opens with, or what's left after Friday.
+  pub readonly stock: Stock,
+  pub readonly debt: Int,
+}
+  claim @ledger.size <= 5 and @debt >= 0
+  // The books balance after every evening.
+  claim @ledger.sum(entry => entry.profit) == @stock.coins - @debt - 20
+
+pub fn Week.new() -> Week {
+  claim result.today() == :monday and result.debt == 0
+  claim result.stock.coins == 20 and result.stock.has_no_turnips()
+
+  Week { ledger: [], stock: fresh_start, debt: 0 }
+}
+
+// The day that's next to be traded, or none once Friday has been counted.
+pub fn Week.today(self) -> Day? { Day.all.get(@ledger.size) }
+
+// Counts today, whose bell found the broker with these goods, and goes through the night.
+pub fn Week.close_day(edit self, bell: Stock, deals: Size) {
+  require @today() is not none
+
+  // The day gets one line, in which an old debt plays no part, and no earlier line changes.
+  claim @ledger.size == old @ledger.size + 1 and @ledger[..@ledger.size - 1] == old @ledger
+  claim @ledger.last() is some(entry)
+    and (old self).today() is some(today)
+    and entry.deals == deals
+    and entry.delivered == bell.spring + bell.autumn + bell.winter
+    and entry.profit == bell.coins - (old @stock).coins - entry.delivered
+    and entry.stars == reckoning.stars(today, old @stock, bell)
+
+  // The week goes on from the very night that the evening tells of.
+  claim @stock == Night.after(bell, old @debt).morning
+    and @debt == Night.after(bell, old @debt).debt
+
+  // Whatever is owed, no turnip is lost but to supper, and none appears.
+  claim every season: Season { 0 <= bell.turnips(season) - @stock.turnips(season) <= 1 }
+
+  today = @today() else panic("the week is unfinished")
+  night = Night.after(bell, @debt)
+  @ledger.push(Entry {
+    deals,
+    delivered: bell.all_turnips(),
+    profit: reckoning.profit(@stock, bell),
+    stars: reckoning.stars(today, @stock, bell),
+  })
+
+  @stock = night.morning
+  @debt = night.debt
+}
+
+pub fn Week.profit(self) -> Int {
+  claim result == @stock.coins - @debt - 20
+
+  @ledger.sum(entry => entry.profit)
+}
+
+// This goes by the delivery and not by the stock, since supper may have eaten the last turnip.
+pub fn Week.ends_with_turnips(self) -> Bool {
+  @ledger.last() is some(entry) and entry.delivered > 0
+}
+
+pub fn Week.stars(self) -> Stars {
+  spec gain = @stock.coins - @debt - 20
+  spec earned = if gain >= 930 { 3 } else if gain >= 620 { 2 } else if gain >= 310 { 1 } else { 0 }
+  claim if @today() is none {
+    result == if @ledger[4].delivered > 0 { min(earned, 1) } else { earned }
+  }
+
+  reached = star_targets.count(target => @profit() >= target)
+  if @ends_with_turnips() { min(reached, 1) } else { reached }
+}
