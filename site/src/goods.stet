@@ -1,10 +1,11 @@
 // Everything that changes hands in the pit: coins, and turnips of three seasons.
+import json { Json }
 
 pub type Season = spring | autumn | winter
 pub type Good = coins | turnips(Season)
 
 // What someone holds, or a change to it. All the amounts are whole numbers.
-pub data Goods { coins: Int = 0, spring: Int = 0, autumn: Int = 0, winter: Int = 0 }
+pub data Goods is Json { coins: Int = 0, spring: Int = 0, autumn: Int = 0, winter: Int = 0 }
 
 // What the broker can hold, which is never less than nothing.
 pub type Stock = Goods where it.coins >= 0 and it.spring >= 0 and it.autumn >= 0 and it.winter >= 0

@@ -170,7 +170,7 @@ pub fn is_inside(inner: BoundingBox, outer: BoundingBox) -> Bool {
 
 // A week whose bells have found the broker with these goods, after one deal a day.
 pub fn week_after(bells: [Goods]) -> Week {
-  var week = Week()
+  var week = Week(1)
   for bell in bells { week.close_day(bell, 1) }
   week
 }

@@ -2,10 +2,7 @@
 import json { Json }
 import storage
 import ./day { Day }
-import ./reckoning { Stars }
-
-// The most profit and the most stars may have come from different tries.
-pub data Best is Json { profit: Int, stars: Stars }
+import ./reckoning { Best, Stars }
 
 // The bests are kept by the name of their day.
 data Records is Json { bests: Map<Text, Best> = Map() }
@@ -16,8 +13,7 @@ pub fn best(today: Day) -> Best? { @records.value.bests.get(today.name) }
 
 pub fn remember(today: Day, profit: Int, stars: Stars) {
   @records.change(it => {
-    edit kept = it.bests.get_or_insert(today.name, Best { profit, stars })
-    kept = Best { profit: max(kept.profit, profit), stars: max(kept.stars, stars) }
+    it.bests[today.name] = Best { profit, stars }.or_better(it.bests.get(today.name))
   })
 }
 

@@ -1,4 +1,5 @@
 // What the day comes to once the bell has rung.
+import json { Json }
 import ./day { Day }
 import ./goods { Goods, Season }
 
@@ -6,6 +7,14 @@ import ./goods { Goods, Season }
 const cartage = 1
 
 pub type Stars = Int where 0 <= it <= 3
+
+// The most profit and the most stars may have come from different tries.
+pub data Best is Json { profit: Int, stars: Stars }
+
+pub fn Best.or_better(self, earlier: Best?) -> Best {
+  other = earlier else return self
+  Best { profit: max(@profit, other.profit), stars: max(@stars, other.stars) }
+}
 
 pub fn carting(broker: Goods) -> Int { cartage * broker.all_turnips() }
 

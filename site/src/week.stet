@@ -1,4 +1,5 @@
 // A week of trading, in which each day opens with what the last one left.
+import json { Json }
 import ./day { Day }
 import ./goods { Season, Stock }
 import ./market { fresh_start }
@@ -9,9 +10,11 @@ import ./reckoning { Stars }
 pub const star_targets: List<Int> = [310, 620, 930]
 
 // One day's line in the week's account.
-pub data Entry { deals: Size, delivered: Int, profit: Int, stars: Stars }
+pub data Entry is Json { deals: Size, delivered: Int, profit: Int, stars: Stars }
 
 pub type Week {
+  // This tells it from the week that it replaced.
+  pub readonly number: Int,
   // The days that have been counted, from Monday on.
   pub readonly ledger: List<Entry>,
   // What the next day opens with, or what's left after Friday.
@@ -22,11 +25,13 @@ pub type Week {
   // The books balance after every evening.
   claim @ledger.sum(entry => entry.profit) == @stock.coins - @debt - 20
 
-pub fn Week.new() -> Week {
-  claim result.today() == :monday and result.debt == 0
+pub Week is Json
+
+pub fn Week.new(number: Int) -> Week {
+  claim result.number == number and result.today() == :monday and result.debt == 0
   claim result.stock.coins == 20 and result.stock.has_no_turnips()
 
-  Week { ledger: [], stock: fresh_start, debt: 0 }
+  Week { number, ledger: [], stock: fresh_start, debt: 0 }
 }
 
 // The day that's next to be traded, or none once Friday has been counted.
@@ -35,6 +40,7 @@ pub fn Week.today(self) -> Day? { Day.all.get(@ledger.size) }
 // Counts today, whose bell found the broker with these goods, and goes through the night.
 pub fn Week.close_day(edit self, bell: Stock, deals: Size) {
   require @today() is not none
+  claim @number == old @number
 
   // The day gets one line, in which an old debt plays no part, and no earlier line changes.
   claim @ledger.size == old @ledger.size + 1 and @ledger[..@ledger.size - 1] == old @ledger

@@ -52,7 +52,7 @@ test "one turnip at Friday's bell limits the week to one star, though supper eat
 test "a week matches one that's worked out a coin and a turnip at a time" (
   bells: [(u8, u8, u8, u8); 5],
 ) {
-  var week = Week(), purse = 20, owed = 0
+  var week = Week(1), purse = 20, owed = 0
   for (coins, spring, autumn, winter) in bells {
     var profit = Int(coins) - purse, kept = [0, 0, 0]
     purse = coins

@@ -1,0 +1,52 @@
+// The weeks as the browser keeps them. Every tab writes in the same diary.
+import json { Json }
+import ./goods { Stock }
+import ./reckoning { Best }
+import ./week { Week }
+
+// A finished week stays here until the next is started, so that no number is used twice.
+pub data Diary is Json { latest: Week? = none, best: Best? = none }
+
+pub fn Diary.unfinished(self) -> Week? {
+  if @latest is some(week) and week.today() is not none { week } else { none }
+}
+
+pub fn Diary.start_week(edit self) {
+  claim @latest is some(week) and week.ledger.is_empty()
+  claim if old @latest is some(replaced) { @latest?.number == replaced.number + 1 }
+  claim @best == old @best
+
+  @latest = Week((@latest?.number else 0) + 1)
+}
+
+// Counts the day that opened with the week as `morning`. Returns false if that day has been counted
+// since, or the week has been replaced.
+pub fn Diary.count_day(edit self, morning: Week, bell: Stock, deals: Size) -> Bool {
+  claim result == (old @latest == morning and morning.today() is not none)
+  claim if not result { identical(self, old self) }
+  claim if result {
+    @latest is some(week)
+      and week.number == morning.number
+      and week.ledger.size == morning.ledger.size + 1
+      and week.profit() == morning.profit() + bell.coins - morning.stock.coins - bell.all_turnips()
+  }
+
+  // Only a finished week is a candidate for the best, and neither figure ever gets worse.
+  claim if result and @latest is some(week) and week.today() is none {
+    @best is some(best)
+      and best.profit == max(week.profit(), (old @best)?.profit else week.profit())
+      and best.stars == max(week.stars(), (old @best)?.stars else 0)
+  } else {
+    @best == old @best
+  }
+
+  if @unfinished() != morning { return false }
+  var week = morning
+  week.close_day(bell, deals)
+  if week.today() is none {
+    @best = Best { profit: week.profit(), stars: week.stars() }.or_better(@best)
+  }
+
+  @latest = week
+  true
+}
