@@ -5,6 +5,8 @@ import ./gesture
 import ./handshake { Handshake }
 import ./home { Home }
 import ./keys
+import ./offer
+import ./overnight
 import ./pit
 import ./session { Session }
 import ./ticket { Ticket }
@@ -21,6 +23,7 @@ claim never uses Session.tick except [game.keep_time]
 
 // Beginning a day replaces the session, so only the screens between days may do it.
 claim never uses game.begin except [front.DayButton, Home]
+claim never uses game.continue_week except [offer.WeekOffer, offer.ask_to_start, overnight.WayOn]
 
 view Page() {
   <main class="light" on.keydown={keys.press(event)}>

@@ -1,7 +1,7 @@
 .front {
   display: grid;
-  grid-template: "header picture" auto "week picture" auto / minmax(20rem, 27rem) 1fr;
-  gap: 1.25rem 2rem;
+  grid-template: "header picture" "offer picture" "or picture" "week picture" / minmax(20rem, 27rem) 1fr;
+  gap: 0.9rem 2rem;
   max-width: 96rem;
   min-height: 100dvh;
   margin: auto;
@@ -16,6 +16,7 @@ h1 { font-size: clamp(2.4rem, 4.6vw, 3.7rem); line-height: 1; letter-spacing: -0
 h1 i { color: #e58bbf; font-weight: 400; font-size: 0.62em; }
 header .link { justify-self: start; color: var(--gold); font: inherit; }
 
+h2 { grid-area: or; margin-bottom: -0.4rem; font-weight: 400; }
 .week { grid-area: week; display: grid; gap: 0.45rem; margin: 0; padding: 0; list-style: none; }
 
 .day {
@@ -42,7 +43,7 @@ header .link { justify-self: start; color: var(--gold); font: inherit; }
 .best { font-size: 0.8rem; white-space: nowrap; }
 
 @media (orientation: portrait) {
-  .front { grid-template: "header" "picture" "week" / 1fr; max-width: 44rem; gap: 0.8rem; padding: 1.25rem; }
+  .front { grid-template: "header" "picture" "offer" "or" "week" / 1fr; max-width: 44rem; gap: 0.8rem; padding: 1.25rem; }
   .kicker { letter-spacing: 0.1em; }
   header { font-size: 1rem; }
 }

@@ -1,9 +1,10 @@
-// The front page, where a day is chosen.
+// The front page, where a week or a single day is chosen.
 import icons { Icon }
 import ./day { Day, blurb }
 import ./game
 import ./handbook { Handbook }
 import ./memory
+import ./offer { WeekOffer }
 import ./poster { Poster }
 import ./stars { StarRow }
 import ./words
@@ -22,7 +23,9 @@ pub view Front() {
       <button class="link" on.click={@is_reading = true}>"How to play"</button>
     </header>
     <div class="picture"><Poster stage={:wide}/></div>
-    <ol class="week" aria-label="The trading week">
+    <WeekOffer/>
+    <h2 class="kicker">"Or trade a single day"</h2>
+    <ol class="week" aria-label="Single days">
       for today in Day.all {
         <li><DayButton today={today}/></li>
       }

@@ -5,12 +5,19 @@ import ./memory
 import ./reckoning
 import ./session { Session, moves_made }
 import ./sound
+import ./week { Week }
 import ./words
 
 pub type Phase = front | trading | paused | bell | home
 
 pub var phase = Phase.front
 pub var current = Session(:monday, 0)
+
+// The week as it stood this morning, or none on a single day.
+pub var morning: Week? = none
+
+// The week with today in it, from the bell on. It stays none if the day didn't count.
+pub var evening: Week? = none
 
 // What came of the last try at closing a loop, until the loop is next changed.
 pub var notice = ""
@@ -19,8 +26,26 @@ pub live links = @current.links
 pub live refusal = @current.pit.refusal(@links)
 pub live proceeds = deal.proceeds(@links)
 
-pub fn begin(today: Day) {
-  @current = Session(today, Random.below(1_000_000_000))
+pub fn begin(today: Day) { open(Session(today, new_seed()), none) }
+
+pub fn start_week() {
+  memory.start_week()
+  continue_week()
+}
+
+pub fn continue_week() {
+  // Another tab may have just finished it.
+  saved = memory.look_up_week() else return leave()
+  today = saved.today() else panic("the week is unfinished")
+  open(Session(today, new_seed(), saved.stock), saved)
+}
+
+fn new_seed() -> Int { Random.below(1_000_000_000) }
+
+fn open(take fresh: Session, take part_of: Week?) {
+  @current = fresh
+  @morning = part_of
+  @evening = none
   @phase = :trading
   @notice = ""
 }
@@ -114,8 +139,24 @@ fn sound_tick() {
 fn ring_bell() {
   claim Session.drop_rope called
 
+  // A single day never changes a week, and a week's day never changes a single day's best.
+  claim if old @morning is none {
+    memory.count_day never called
+  } else {
+    memory.remember never called
+  }
+
   (today, opening, broker) = (@current.today, @current.pit.opening, @current.pit.broker)
-  memory.remember(today, reckoning.profit(opening, broker), reckoning.stars(today, opening, broker))
+  if @morning is some(morning) {
+    @evening = memory.count_day(morning, broker, @current.deals.size)
+  } else {
+    memory.remember(
+      today,
+      reckoning.profit(opening, broker),
+      reckoning.stars(today, opening, broker),
+    )
+  }
+
   drop_rope()
   @phase = :bell
   sound.bell()

@@ -1,11 +1,18 @@
+import json
 import test_tabs { BoundingBox, BrowserTab, css, open_tab, wait }
+import ./diary { Diary }
 import ./goods { Goods }
 import ./week { Week }
 
 // The sound is turned off, since it would move the test to Chromium, which is much slower.
-pub fn start(day_title: Str) -> BrowserTab {
+pub fn open_quietly() -> BrowserTab {
   tab = open_tab("/")
   tab.store(:local, "is_muted", "true")
+  tab
+}
+
+pub fn start(day_title: Str) -> BrowserTab {
+  tab = open_quietly()
   tab.click("Trade on {day_title}")
   tab
 }
@@ -173,4 +180,34 @@ pub fn week_after(bells: [Goods]) -> Week {
   var week = Week(1)
   for bell in bells { week.close_day(bell, 1) }
   week
+}
+
+pub fn start_week() -> BrowserTab {
+  tab = open_quietly()
+  tab.click("Start a week")
+  tab
+}
+
+pub fn continue_week(week: Week) -> BrowserTab {
+  tab = open_quietly()
+  tab.store(:local, "weeks", json.encode(Diary { latest: week }))
+  tab.click("Continue the week")
+  tab
+}
+
+pub fn shake_with(tab: BrowserTab, seats: [Int]) {
+  pick(tab, seats)
+  tab.click("Shake on it")
+}
+
+// Lets the clock run down to so many seconds.
+pub fn wait_until(tab: BrowserTab, seconds_left: Int) {
+  [some(minutes), some(seconds)] = text(tab, "#clock").split(':').list().map(it => it.to_int())
+    else panic("the clock has minutes and seconds")
+  wait(1s * (60 * minutes + seconds - seconds_left))
+}
+
+pub fn wait_for_evening(tab: BrowserTab) {
+  wait_until(tab, 0)
+  wait(2s)
 }

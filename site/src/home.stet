@@ -3,6 +3,7 @@ import ./cottage { Cottage }
 import ./day { Day }
 import ./game
 import ./goods { Goods }
+import ./overnight { Overnight, WayOn }
 import ./reckoning
 import ./stars { StarRow }
 import ./words
@@ -24,13 +25,20 @@ pub view Home() {
         <StarRow earned={reckoning.stars(@today, @opening, @broker)}/>
         <p id="advice">{advice(@today, @opening, @broker)}</p>
       </div>
-      <footer>
-        if @today.next() is some(tomorrow) {
-          <button class="primary" on.click={game.begin(tomorrow)}>"On to {tomorrow.title}"</button>
-        }
-        <button on.click={game.begin(@today)}>"Try {@today.title} again"</button>
-        <button class="link" on.click={game.leave()}>"Choose a day"</button>
-      </footer>
+      if game.morning is some(morning) {
+        <Overnight morning={morning}/>
+        <footer><WayOn/></footer>
+      } else {
+        <footer>
+          if @today.next() is some(tomorrow) {
+            <button class="primary" on.click={game.begin(tomorrow)}>
+              "On to {tomorrow.title}"
+            </button>
+          }
+          <button on.click={game.begin(@today)}>"Try {@today.title} again"</button>
+          <button class="link" on.click={game.leave()}>"Choose a day"</button>
+        </footer>
+      }
     </section>
   </div>
 }

@@ -2,7 +2,10 @@
 import json { Json }
 import storage
 import ./day { Day }
+import ./diary { Diary }
+import ./goods { Stock }
 import ./reckoning { Best, Stars }
+import ./week { Week }
 
 // The bests are kept by the name of their day.
 data Records is Json { bests: Map<Text, Best> = Map() }
@@ -20,6 +23,23 @@ pub fn remember(today: Day, profit: Int, stars: Stars) {
 // The first day that hasn't earned a star.
 pub fn suggested_day() -> Day? {
   Day.all.first_where(today => (best(today)?.stars else 0) == 0)
+}
+
+live weeks = storage.slot("weeks", Diary {})
+pub live unfinished_week = @weeks.value.unfinished()
+pub live best_week = @weeks.value.best
+
+// A tab that was asleep may not have heard of another's saves.
+pub fn look_up_week() -> Week? {
+  @weeks.read_again()
+  @unfinished_week
+}
+
+pub fn start_week() { @weeks.change(it => it.start_week()) }
+
+// Returns the week with the day in it, or none if the day didn't count.
+pub fn count_day(morning: Week, bell: Stock, deals: Size) -> Week? {
+  @weeks.change(it => if it.count_day(morning, bell, deals) { it.latest } else { none })
 }
 
 live numbers = storage.slot("always_shows_numbers", false)

@@ -27,7 +27,11 @@ pub fn Night.after(bell: Stock, old_debt: Int) -> Night {
 
   due = old_debt + reckoning.carting(bell)
   paid = min(due, bell.coins)
-  eaten =
-    Goods { spring: min(bell.spring, 1), autumn: min(bell.autumn, 1), winter: min(bell.winter, 1) }
+  eaten = Goods {
+    spring: min(bell.spring, 1),
+    autumn: min(bell.autumn, 1),
+    winter: min(bell.winter, 1),
+  }
+
   Night { paid, debt: due - paid, eaten, morning: bell.minus(Goods { ..eaten, coins: paid }) }
 }

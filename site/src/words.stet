@@ -10,11 +10,20 @@ pub fn signed(number: Int) -> Text {
 }
 
 // Lists the turnips that there are more than none of, as in "2 spring and 1 winter".
-pub fn turnips(held: Goods) -> Text {
+pub fn turnips(held: Goods) -> Text { heaps(held).join(" and ") }
+
+fn heaps(held: Goods) -> List<Text> {
   Season.all
     .filter(season => held.turnips(season) > 0)
     .map(season => "{held.turnips(season)} {season.name}")
-    .join(" and ")
+}
+
+// Says what a week's next day opens with, as in "0 coins, 4 spring and 4 owed".
+pub fn holdings(stock: Goods, debt: Int) -> Text {
+  var parts = [stock.coins.with_noun("coin", "coins")] + heaps(stock)
+  if stock.has_no_turnips() { parts.push("an empty barrow") }
+  if debt > 0 { parts.push("{debt} owed") }
+  "{parts[..parts.size - 1].join(", ")} and {parts[parts.size - 1]}"
 }
 
 pub fn refusal(reason: Refusal, pit: Market) -> Text {
@@ -48,5 +57,6 @@ pub fn done(proceeds: Goods) -> Text {
 expect barrow_change(Goods { spring: 2, autumn: -1, winter: 3 })
   == "You’d be rid of 1 autumn, but left with 2 spring and 3 winter."
 
+expect holdings(Goods { coins: 1, autumn: 2, winter: 3 }, 0) == "1 coin, 2 autumn and 3 winter"
 expect clock(65) == "1:05"
 expect [signed(-3), signed(0), signed(4)] == ["−3", "0", "+4"]
