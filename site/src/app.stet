@@ -1,4 +1,5 @@
 // Fingers in the Pit: a game of matching traders in a turnip market.
+import ./account { Account }
 import ./front { Front }
 import ./game
 import ./gesture
@@ -31,6 +32,7 @@ view Page() {
       :front => <Front/>
       :trading | :paused | :bell => <Trading/>
       :home => <Home/>
+      :account => if game.evening is some(finished) { <Account finished={finished}/> }
     }
   </main>
 }

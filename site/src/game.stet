@@ -8,7 +8,7 @@ import ./sound
 import ./week { Week }
 import ./words
 
-pub type Phase = front | trading | paused | bell | home
+pub type Phase = front | trading | paused | bell | home | account
 
 pub var phase = Phase.front
 pub var current = Session(:monday, 0)
@@ -51,6 +51,8 @@ fn open(take fresh: Session, take part_of: Week?) {
 }
 
 pub fn leave() { @phase = :front }
+
+pub fn show_account() { @phase = :account }
 
 pub fn pause() {
   if @phase == :trading { @phase = :paused }

@@ -27,15 +27,19 @@ pub view Overnight(morning: Week) {
       </ul>
     }
     // This and the button follow the saved week, since another tab may take it further.
-    if memory.unfinished_week is some(saved) and saved.today() is some(next) {
+    if not has_ended_week() and memory.unfinished_week is some(saved) and saved.today() is some(next) {
       <p id="tomorrow">"{next.title} opens with {words.holdings(saved.stock, saved.debt)}."</p>
     }
   </div>
 }
 
 pub view WayOn() {
-  if memory.unfinished_week?.today() is some(next) {
+  if has_ended_week() {
+    <button class="primary" on.click={game.show_account()}>"The week’s account"</button>
+  } else if memory.unfinished_week?.today() is some(next) {
     <button class="primary" on.click={game.continue_week()}>"On to {next.title}"</button>
   }
   <button class="link" on.click={game.leave()}>"Front page"</button>
 }
+
+fn has_ended_week() -> Bool { game.evening is some(counted) and counted.today() is none }
