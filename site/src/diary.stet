@@ -11,12 +11,12 @@ pub fn Diary.unfinished(self) -> Week? {
   if @latest is some(week) and week.today() is not none { week } else { none }
 }
 
-pub fn Diary.start_week(edit self) {
+pub fn Diary.start_week(edit self, seed: Int) {
   claim @latest is some(week) and week.ledger.is_empty()
   claim if old @latest is some(replaced) { @latest?.number == replaced.number + 1 }
   claim @best == old @best
 
-  @latest = Week((@latest?.number else 0) + 1)
+  @latest = Week((@latest?.number else 0) + 1, seed)
 }
 
 // Counts the day that opened with the week as `morning`. Returns false if that day has been counted

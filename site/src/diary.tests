@@ -3,7 +3,7 @@ import ./goods { Goods }
 fn this_morning(diary: Diary) -> Week { diary.unfinished() else panic("no week is under way") }
 
 fn finish_week(edit diary: Diary, friday: Goods) {
-  diary.start_week()
+  diary.start_week(0)
   best = copy diary.best
   for _ in 0..4 {
     expect diary.count_day(this_morning(diary), Goods { coins: 2000 }, 0)
@@ -15,7 +15,7 @@ fn finish_week(edit diary: Diary, friday: Goods) {
 
 test "a day counts once, for whoever reaches its bell first" {
   var diary = Diary {}
-  diary.start_week()
+  diary.start_week(0)
   monday = this_morning(diary)
   expect diary.count_day(monday, Goods { coins: 20 }, 0)
   expect not diary.count_day(monday, Goods { coins: 90 }, 7)
@@ -24,9 +24,9 @@ test "a day counts once, for whoever reaches its bell first" {
 
 test "a day doesn't count toward a week that has replaced its own, however alike they are" {
   var diary = Diary {}
-  diary.start_week()
+  diary.start_week(0)
   monday = this_morning(diary)
-  diary.start_week()
+  diary.start_week(0)
   expect not diary.count_day(monday, Goods { coins: 27 }, 1)
 }
 

@@ -29,15 +29,14 @@ pub live proceeds = deal.proceeds(@links)
 pub fn begin(today: Day) { open(Session(today, new_seed()), none) }
 
 pub fn start_week() {
-  memory.start_week()
+  memory.start_week(new_seed())
   continue_week()
 }
 
 pub fn continue_week() {
   // Another tab may have just finished it.
   saved = memory.look_up_week() else return leave()
-  today = saved.today() else panic("the week is unfinished")
-  open(Session(today, new_seed(), saved.stock), saved)
+  open(saved.open_day(new_seed()), saved)
 }
 
 fn new_seed() -> Int { Random.below(1_000_000_000) }

@@ -176,8 +176,8 @@ pub fn is_inside(inner: BoundingBox, outer: BoundingBox) -> Bool {
 }
 
 // A week whose bells have found the broker with these goods, after one deal a day.
-pub fn week_after(bells: [Goods]) -> Week {
-  var week = Week(1)
+pub fn week_after(bells: [Goods], seed: Int = 0) -> Week {
+  var week = Week(1, seed)
   for bell in bells { week.close_day(bell, 1) }
   week
 }

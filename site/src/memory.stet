@@ -35,7 +35,7 @@ pub fn look_up_week() -> Week? {
   @unfinished_week
 }
 
-pub fn start_week() { @weeks.change(it => it.start_week()) }
+pub fn start_week(seed: Int) { @weeks.change(it => it.start_week(seed)) }
 
 // Returns the week with the day in it, or none if the day didn't count.
 pub fn count_day(morning: Week, bell: Stock, deals: Size) -> Week? {

@@ -33,13 +33,16 @@ pub fn Round.place(self, now: Int) -> F64 {
   F64(@first_seat - 1) + F64(now - @began_at) / F64(ticks_between_seats)
 }
 
+pub fn first_due(today: Day) -> Int { today.ticks() / (today.bulletins + 1) }
+
 // The day's bulletins are evenly spaced.
 pub fn is_due(today: Day, now: Int) -> Bool {
-  gap = today.ticks() / (today.bulletins + 1)
+  gap = first_due(today)
   now % gap == 0 and 1 <= now / gap <= today.bulletins
 }
 
-// Prices have to fit on a hand, so the news never pushes a dear season up or a cheap one down.
+// Prices have to fit on a hand, so his own choice never pushes a dear season up or a cheap one
+// down.
 pub fn set_out(today: Day, traders: [Trader], now: Size, edit rng: Rng) -> Round {
   stories = News.all.filter(news => {
     worth = traders.sum(trader => trader.opinion.worth(news.season)) / seat_count
@@ -48,4 +51,12 @@ pub fn set_out(today: Day, traders: [Trader], now: Size, edit rng: Rng) -> Round
 
   news = rng.choice(stories) else panic("some story always leads back toward the middle")
   Round { news, first_seat: rng.below(seat_count), began_at: now }
+}
+
+// Tomorrow's first story. It's about a season that's traded today, so that it can be acted on.
+pub fn draw_tip(today: Day, edit rng: Rng) -> News {
+  claim today.seasons().has(result.season)
+
+  stories = News.all.filter(news => today.seasons().has(news.season))
+  stories[rng.below(stories.size)]
 }

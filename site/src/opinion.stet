@@ -1,4 +1,5 @@
 // What a trader thinks turnips are worth, and the only two things that change it.
+import json { Json }
 import ./goods { Season }
 import ./signal { Digit, Signal }
 
@@ -16,6 +17,8 @@ pub table News | season: Season | shift: Int | headline: Str {
   cellar       | :winter        | -3         | "Bishop’s cellar found full of winter turnips"
   sheep        | :winter        | -2         | "Even sheep tired of winter turnips"
 }
+
+pub News is Json
 
 // The news leans neither way: each story has one that undoes it.
 claim every news: News {

@@ -27,7 +27,9 @@ pub view Overnight(morning: Week) {
       </ul>
     }
     // This and the button follow the saved week, since another tab may take it further.
-    if not has_ended_week() and memory.unfinished_week is some(saved) and saved.today() is some(next) {
+    if not has_ended_week()
+        and memory.unfinished_week is some(saved)
+        and saved.today() is some(next) {
       <p id="tomorrow">"{next.title} opens with {words.holdings(saved.stock, saved.debt)}."</p>
     }
   </div>

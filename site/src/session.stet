@@ -7,6 +7,7 @@ import ./goods { Season, Stock }
 import ./lesson
 import ./market { Market, Refusal, fresh_start, has_same_goods }
 import ./newsboy { Round }
+import ./opinion { News }
 import ./promises { backs_out, has_settled, is_fair }
 
 pub data Deal { links: Loop, closed_at: Int }
@@ -17,6 +18,8 @@ pub type Session {
   pub readonly now: Int = 0,
   // The latest bulletin, which stays here after the newsboy has gone.
   pub readonly round: Round? = none,
+  // The story that yesterday's tip promised for the first bulletin.
+  pub readonly foretold: News?,
   pub readonly deals: List<Deal> = [],
   // The loop that's being drawn. Nothing is traded until it's closed.
   pub readonly links: Loop = Loop(),
@@ -41,6 +44,13 @@ pub type Session {
     round.began_at <= @now
       and newsboy.is_due(@today, round.began_at)
       and every seat: Seat { round.began_at < round.reaches(seat) < @today.ticks() }
+  }
+  // A tip always comes true, at the usual time of the first bulletin, and there's no news till
+  // then.
+  claim every method { @foretold == old @foretold }
+  claim (@round is none) == (@now < newsboy.first_due(@today))
+  claim if @foretold is some(news) and @now == newsboy.first_due(@today) {
+    @round is some(round) and round.news == news and round.began_at == @now
   }
   // Nothing ends his round early, and nobody on it is passed over.
   claim every method { carries_the_news(old self, self) }
@@ -73,14 +83,25 @@ spec fn carries_the_news(was: Session, session: Session) -> Bool {
   }
 }
 
-pub fn Session.new(today: Day, seed: Int, opening: Stock = fresh_start) -> Session {
+pub fn Session.new(
+  today: Day,
+  seed: Int,
+  opening: Stock = fresh_start,
+  foretold: News? = none,
+) -> Session {
   claim result.today == today and result.pit.opening == opening and result.pit.broker == opening
+  claim result.foretold == foretold
 
   var rng = random.new(seed)
   var traders = crowd.gather(edit rng)
   lesson.prepare(today, edit traders)
   pit = Market(traders, opening)
-  Session { today, pit, crowd: Crowd(today, rng.below(1_000_000_000)), rng }
+  Session { today, pit, foretold, crowd: Crowd(today, rng.below(1_000_000_000)), rng }
+}
+
+// The traders open the day just as they would have without the tip.
+pub proof fn tip_is_secret(today: Day, seed: Int, opening: Stock, tip: News) {
+  claim Session(today, seed, opening, tip).pit == Session(today, seed, opening, none).pit
 }
 
 pub fn Session.is_over(self) -> Bool {
@@ -150,7 +171,9 @@ pub fn Session.tick(edit self) {
   if @is_over() or @is_in_lesson() { return }
   @now += 1
   if newsboy.is_due(@today, @now) {
-    @round = newsboy.set_out(@today, @pit.traders, @now, edit @rng)
+    var bulletin = newsboy.set_out(@today, @pit.traders, @now, edit @rng)
+    if @round is none and @foretold is some(news) { bulletin.news = news }
+    @round = bulletin
   }
 
   @pit.rest_for_a_tick()

@@ -1,4 +1,5 @@
 import ./goods { Goods }
+import ./opinion { Opinion }
 import ./signal { Lot }
 import ./trader { Call, Trader, Wish }
 import ./words
@@ -258,4 +259,36 @@ test "turnips that a day opens with are traded like any others" {
   expect session.close() == :short_of_coins(10)
   draw(edit session, [3])
   expect session.close() is none and session.pit.broker == Goods { coins: 23, spring: 1 }
+}
+
+test "a tip changes nothing in the pit until the newsboy reaches someone, and then comes true" {
+  set_time_limit(120s)
+  (today, seconds_left) =
+    each((Day.tuesday, 45), (Day.wednesday, 75), (Day.thursday, 74), (Day.friday, 100))
+  seed = each(0..News.all.size)
+  tip = News.all[seed]
+  var tipped = Session(today, seed, foretold: tip), plain = Session(today, seed)
+  if plain.is_in_lesson() {
+    close_lesson(edit tipped)
+    close_lesson(edit plain)
+  }
+
+  while tipped.round?.listener(tipped.now) is none {
+    expect tipped.pit == plain.pit
+    if tipped.round?.began_at == tipped.now { expect tipped.seconds_left() == seconds_left }
+    tipped.tick()
+    plain.tick()
+  }
+
+  expect tipped.round?.news == tip
+}
+
+test "a tip comes true however dear its season is already, and later news is chosen as usual" {
+  dear = Trader { opinion: Opinion { spring: 9, autumn: 4, winter: 5 }, keenness: 1 }
+  var session = Session(:wednesday, each(0..5), foretold: :frost)
+  session.pit = Market(List.filled(deal.seat_count, dear))
+  for _ in 0..250 { session.tick() }
+  expect session.round?.news == :frost
+  for _ in 0..250 { session.tick() }
+  expect session.round?.began_at == 500 and session.round?.news != :frost
 }

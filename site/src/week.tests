@@ -52,7 +52,7 @@ test "one turnip at Friday's bell limits the week to one star, though supper eat
 test "a week matches one that's worked out a coin and a turnip at a time" (
   bells: [(u8, u8, u8, u8); 5],
 ) {
-  var week = Week(1), purse = 20, owed = 0
+  var week = Week(1, 0), purse = 20, owed = 0
   for (coins, spring, autumn, winter) in bells {
     var profit = Int(coins) - purse, kept = [0, 0, 0]
     purse = coins
@@ -74,3 +74,13 @@ test "a week matches one that's worked out a coin and a turnip at a time" (
     expect week.debt == owed and week.ledger.last()?.profit == profit
   }
 }
+
+test "a tip may be any story about a season that's traded that day, and Friday has none" {
+  (days_done, story_count) = each((0, 8), (1, 8), (2, 8), (3, 12), (4, 0))
+  weeks = List.filled_by(200, seed => week_after(List.filled(days_done, Goods {}), seed))
+  tips = weeks.filter_map(week => week.tip())
+  expect Set.of(tips).size == story_count
+  expect tips.any(tip => tip.season == :winter) == (days_done == 3)
+}
+
+test "no story is due on Monday" (seed: u16) { expect Week(1, seed).story_due() is none }
