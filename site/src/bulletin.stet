@@ -3,6 +3,7 @@ import ./colors
 import ./game
 import ./newsboy { Round }
 import ./screen
+import ./words
 
 pub view Gazette() {
   live round = game.current.round
@@ -12,17 +13,12 @@ pub view Gazette() {
     <div role="status">
       if @round is some(latest) {
         <p class="headline" key={latest.began_at}>{latest.news.headline}</p>
-        <p class="effect">{effect(latest)}</p>
+        <p class="effect">"Those who hear it mark {words.price_move(latest.news)}."</p>
       } else {
         <p class="headline">"All quiet in the fields"</p>
       }
     </div>
   </section>
-}
-
-fn effect(round: Round) -> Text {
-  direction = if round.news.shift > 0 { "up" } else { "down" }
-  "Those who hear it mark {round.news.season.name} {direction} {round.news.shift.abs()}."
 }
 
 pub view Newsboy(round: Round) {

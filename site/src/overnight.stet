@@ -2,6 +2,7 @@
 import ./game
 import ./memory
 import ./night { Night }
+import ./tip { Tip }
 import ./week { Week }
 import ./words
 
@@ -31,6 +32,7 @@ pub view Overnight(morning: Week) {
         and memory.unfinished_week is some(saved)
         and saved.today() is some(next) {
       <p id="tomorrow">"{next.title} opens with {words.holdings(saved.stock, saved.debt)}."</p>
+      if saved.story_due() is some(news) { <Tip news={news} when={next.title}/> }
     }
   </div>
 }

@@ -40,6 +40,9 @@ aside {
 
 @media (orientation: portrait) {
   .trading { grid-template: "bar" auto "hall" minmax(0, 1fr) "side" 8.5rem / minmax(0, 1fr); }
+
+  /* A week keeps room for a tip all day, so that the pit stays put when one comes or goes. */
+  .in-week { grid-template-rows: auto minmax(0, 1fr) 11.4rem; }
   aside { gap: 0.35rem; padding: 0 0.5rem 0.5rem; }
 }
 

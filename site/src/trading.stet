@@ -9,9 +9,10 @@ import ./keys
 import ./memory
 import ./pit { Pit }
 import ./ticket { Ticket }
+import ./tip { Whisper }
 
 pub view Trading() {
-  <div class="trading">
+  <div class="trading" class.in-week={game.morning is not none}>
     <Bar>
       <button
         class="ghost icon"
@@ -33,6 +34,7 @@ pub view Trading() {
     <aside>
       <div class="papers">
         if game.current.is_in_lesson() { <Coach today={game.current.today}/> } else { <Gazette/> }
+        <Whisper/>
         <Ticket/>
       </div>
       <div class="reminder"><FingerCode/></div>

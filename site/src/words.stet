@@ -2,6 +2,7 @@
 import ./cast
 import ./goods { Goods, Season }
 import ./market { Market, Refusal }
+import ./opinion { News }
 
 pub fn clock(seconds: Int) -> Text { "{seconds / 60}:{(seconds % 60).zero_pad(2)}" }
 
@@ -24,6 +25,11 @@ pub fn holdings(stock: Goods, debt: Int) -> Text {
   if stock.has_no_turnips() { parts.push("an empty barrow") }
   if debt > 0 { parts.push("{debt} owed") }
   "{parts[..parts.size - 1].join(", ")} and {parts[parts.size - 1]}"
+}
+
+// Says what a story does to a price, as in "spring up 3".
+pub fn price_move(news: News) -> Text {
+  "{news.season.name} {if news.shift > 0 { "up" } else { "down" }} {news.shift.abs()}"
 }
 
 pub fn refusal(reason: Refusal, pit: Market) -> Text {
