@@ -3,6 +3,7 @@
 .kicker { color: var(--faded); font-size: 0.75rem; font-weight: 700; letter-spacing: 0.14em; text-transform: uppercase; }
 h1 { font-size: 1.9rem; line-height: 1.1; outline: none; }
 .sheet :global(.stars) { color: #b9770e; white-space: nowrap; }
+.sheet :global(:is(table, thead, tr, th, td, :has(> table))) { background: none; }
 .sheet :global(th) { white-space: normal; }
 
 dl { display: block; margin: 0; }

@@ -25,6 +25,7 @@ dd :global(.stars) { color: var(--gold); }
 .laden dt { color: var(--laden); }
 .heap svg { display: inline; height: 1em; margin-right: 0.15em; vertical-align: -0.12em; }
 .season { font: 0.8rem var(--font-sans); }
+#debt { color: #ff8a75; font-size: 0.9rem; white-space: nowrap; }
 .buttons { display: flex; gap: 0.25rem; }
 .buttons :global(button) { color: var(--paper); }
 .buttons :global(button:hover) { background: #f8eed824; }
@@ -38,4 +39,10 @@ dd :global(.stars) { color: var(--gold); }
   dt { font-size: 0.6rem; }
   dd:has(.heap + .heap) { font-size: 0.8rem; line-height: 1.65; }
   h1, .season { position: absolute; width: 1px; height: 1px; overflow: hidden; clip-path: inset(50%); }
+}
+
+/* A narrow bar gives a debt a line of its own. It can't change during a day, so the pit stays put. */
+@media (max-width: 44rem) {
+  .bar:has(#debt) { flex-wrap: wrap; row-gap: 0; padding-bottom: 0.2rem; }
+  #debt { order: 1; width: 100%; font-size: 0.78rem; }
 }

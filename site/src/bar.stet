@@ -34,6 +34,9 @@ pub view Bar(children: view()) {
         </dd>
       </div>
     </dl>
+    if game.morning?.debt is some(debt) and debt > 0 {
+      <p id="debt">"You owe " <b>{debt.with_noun("coin", "coins")}</b></p>
+    }
     <div class="buttons" on.keydown={keys.keep_enter(event)}>children()</div>
   </header>
 }

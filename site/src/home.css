@@ -27,3 +27,8 @@ footer { display: flex; flex-wrap: wrap; align-items: center; gap: 0.6rem; }
   .home { grid-template-columns: minmax(0, 1fr); align-content: center; gap: 0.75rem; max-width: 44rem; padding: 0.75rem; }
   .account { gap: 0.6rem; padding: 1.1rem; }
 }
+
+/* A week's evening is taller than a phone on its side, and the delivery mustn't go below the fold. */
+@media (orientation: landscape) and (max-height: 38rem) {
+  .home:has(:global(.overnight)) { align-items: start; }
+}

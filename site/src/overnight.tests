@@ -20,6 +20,7 @@ test "the evening says what was paid, owed and eaten, and the next day opens wit
 
   tab.click("On to Tuesday")
   expect text(tab, "h1, #purse, #barrow") == "Tuesday | 2 | 2 spring"
+    and tab.count(css("#debt")) == 0
   shake_with(tab, [8])
   expect text(tab, "#verdict") == "No deal. You’re 10 coins short."
   pick(tab, [8])
@@ -33,9 +34,10 @@ test "an empty purse pays nothing, and the carting is added to the debt" {
     Goods { coins: 30 },
     Goods { coins: 2, spring: 5, autumn: 1 },
   ]))
+  expect text(tab, "#purse, #barrow, #debt") == "0 | 4 spring | You owe 4 coins"
   wait_for_evening(tab)
   expect text(tab, ".account dd") == "0 | 0 | −4 | −4"
-  expect text(tab, ".overnight b") == "0 coins | 8 coins | 1 spring"
+  expect text(tab, ".overnight li b") == "0 coins | 8 coins | 1 spring"
   expect text(tab, "#tomorrow") == "Friday opens with 0 coins, 3 spring and 8 owed."
   tab.click("Front page")
   expect text(tab, "#offer") == "Friday opens with 0 coins, 3 spring and 8 owed."
