@@ -29,6 +29,7 @@ pub view Handbook(title: Str, on.close, children: view(), ...dialog) {
       />
       "Write the numbers on the gloves, even on loud days"
     </label>
+    <WeekRules/>
   </Dialog>
 }
 
@@ -66,4 +67,54 @@ view Rules() {
       " your house for a coin each, and hold you to one star."
     </li>
   </ul>
+}
+
+view WeekRules() {
+  <h3>"A whole week"</h3>
+  <dl>
+    <div>
+      <dt>"Monday to Friday, each day once."</dt>
+      <dd>
+        "Monday opens with 20 coins and an empty barrow. Single days never change a week, and a"
+        " week’s days never change their bests."
+      </dd>
+    </div>
+    <div>
+      <dt>"Pay the carter."</dt>
+      <dd>
+        "Every evening he delivers your whole barrow at a coin a turnip, even those he’s carried"
+        " before. He takes that, and anything you owe, from your purse. What it can’t cover stays"
+        " owed, without interest, until the next bell."
+      </dd>
+    </div>
+    <div>
+      <dt>"Live with your turnips."</dt>
+      <dd>
+        "Supper then uses up one of each season that was delivered. The next day opens with the"
+        " coins and turnips that remain, and the traders start afresh."
+      </dd>
+    </div>
+    <div>
+      <dt>"Use your tip."</dt>
+      <dd>
+        "At 0:20, from Monday to Thursday, you’re told tomorrow’s first headline, about a season"
+        " that’s traded today. It always comes true, and no trader knows until the newsboy gets there."
+      </dd>
+    </div>
+    <div>
+      <dt>"Count your profit."</dt>
+      <dd>
+        "A day’s profit is your purse at the bell, less that morning’s purse, less that evening’s"
+        " carting, paid or not. An old debt doesn’t count again. Profits of 310, 620 and 930 earn the"
+        " week’s stars, but any turnip at Friday’s bell holds the week to one."
+      </dd>
+    </div>
+    <div>
+      <dt>"Come back to it."</dt>
+      <dd>
+        "The browser keeps your week, and a day counts as its bell rings, unless another tab has"
+        " counted it or started over. Reloading or giving up goes back to that morning."
+      </dd>
+    </div>
+  </dl>
 }

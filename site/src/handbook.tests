@@ -1,5 +1,6 @@
 import test_tabs { css, open_tab, wait }
 import ./helpers { pick, roped, start, text, wait_for_trader }
+import ./week { star_targets }
 
 with test_tabs
 
@@ -56,4 +57,13 @@ test "the rules say when letting go makes a deal, and P doesn't close them on th
   tab.press("p")
   expect text(tab, ".handbook li:first-child")
     .contains("Letting go makes the deal only if the turnips cancel out in every season.")
+}
+
+test "the rules of a week are there too, with the targets that its stars really take" {
+  tab = open_tab("/")
+  tab.click("How to play")
+  targets = "{star_targets[0]}, {star_targets[1]} and {star_targets[2]}"
+  for rule in ["stays owed", "Supper", "At 0:20", targets, "goes back to that morning"] {
+    expect text(tab, ".handbook dd").contains(rule)
+  }
 }
