@@ -1,4 +1,5 @@
 // Fingers in the Pit: a game of matching traders in a turnip market.
+import widgets/dialog
 import ./account { Account }
 import ./front { Front }
 import ./game
@@ -6,6 +7,7 @@ import ./gesture
 import ./handshake { Handshake }
 import ./home { Home }
 import ./keys
+import ./memory
 import ./offer
 import ./overnight
 import ./pit
@@ -25,6 +27,15 @@ claim never uses Session.tick except [game.keep_time]
 // Beginning a day replaces the session, so only the screens between days may do it.
 claim never uses game.begin except [front.DayButton, Home]
 claim never uses game.continue_week except [offer.WeekOffer, offer.ask_to_start, overnight.WayOn]
+
+// A single day never changes a week, and a week's day never changes a single day's best.
+claim before memory.count_day(_, _, _) { game.morning is not none }
+claim before memory.remember(_, _, _) { game.morning is none }
+
+// An unfinished week is never replaced without asking.
+claim before memory.start_week(_) {
+  memory.look_up_week returned none or dialog.confirm returned true
+}
 
 view Page() {
   <main class="light" on.keydown={keys.press(event)}>

@@ -1,6 +1,7 @@
 // The weeks as the browser keeps them. Every tab writes in the same diary.
 import json { Json }
 import ./goods { Stock }
+import ./night { Night }
 import ./reckoning { Best }
 import ./week { Week }
 
@@ -29,6 +30,8 @@ pub fn Diary.count_day(edit self, morning: Week, bell: Stock, deals: Size) -> Bo
       and week.number == morning.number
       and week.ledger.size == morning.ledger.size + 1
       and week.profit() == morning.profit() + bell.coins - morning.stock.coins - bell.all_turnips()
+      and week.stock == Night.after(bell, morning.debt).morning
+      and week.story_due() == morning.tip()
   }
 
   // Only a finished week is a candidate for the best, and neither figure ever gets worse.

@@ -140,13 +140,6 @@ fn sound_tick() {
 fn ring_bell() {
   claim Session.drop_rope called
 
-  // A single day never changes a week, and a week's day never changes a single day's best.
-  claim if old @morning is none {
-    memory.count_day never called
-  } else {
-    memory.remember never called
-  }
-
   (today, opening, broker) = (@current.today, @current.pit.opening, @current.pit.broker)
   if @morning is some(morning) {
     @evening = memory.count_day(morning, broker, @current.deals.size)
