@@ -1,4 +1,6 @@
+import json
 import test_tabs { css, wait }
+import ./diary { Diary }
 import ./goods { Goods }
 import ./helpers {
   continue_week, open_quietly, pick, shake_with, start_week, text, wait_for_evening, week_after,
@@ -68,6 +70,26 @@ test "a day doesn't count once another tab has started over" {
   wait_for_evening(first)
   expect text(first, "#uncounted b, #tomorrow")
     == "This day didn’t count. | Monday opens with 20 coins and an empty barrow."
+}
+
+test "a tab that hasn't heard of another's Friday doesn't count it again" {
+  bells = List.filled(5, Goods { coins: 50 })
+  tab = continue_week(week_after(bells[..4]))
+  finished = json.encode(Diary { latest: week_after(bells) })
+  tab.store(:local, "weeks", finished, is_heard: false)
+  wait_for_evening(tab)
+  expect text(tab, "#uncounted b, button") == "This day didn’t count. | Front page"
+  expect tab.stored(:local, "weeks") == finished
+}
+
+test "the carter doesn't collect until the bell" {
+  set_time_limit(120s)
+  tab = continue_week(week_after([Goods { spring: 4 }]))
+  shake_with(tab, [3])
+  expect text(tab, "#purse, #barrow, #debt b") == "21 | empty | 4 coins"
+  wait_for_evening(tab)
+  expect text(tab, ".total dd, .overnight li b") == "+21 | 4 coins | 0 coins | no turnips"
+  expect text(tab, "#tomorrow") == "Wednesday opens with 17 coins and an empty barrow."
 }
 
 test "an evening that's left open doesn't offer a day that another tab has since counted" {
