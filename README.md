@@ -54,7 +54,8 @@ empty barrow. Single days never change a week, and a week's days never change th
 ## The rules that it keeps
 
 These are proved, for every call that returns. The claims are mostly in site/src/market.stet and
-session.stet, and those about the player's input are in app.stet and gesture.stet.
+session.stet. Those about the player's input are in app.stet and gesture.stet, and those about a week
+are in night.stet, week.stet and diary.stet.
 
 - **A deal completes for everyone in it, or for nobody.** The loop that's closed is the one that was
   drawn. It goes through exactly when there's time on the clock, it has someone in it, every trader
@@ -72,8 +73,9 @@ session.stet, and those about the player's input are in app.stet and gesture.ste
 - **No trader pays more or receives less than they signaled.** Each one in the loop gets exactly
   their signal, and no other trader's goods move. You get the difference, and the bounty if the
   turnips cancel out.
-- **Quantities and money are whole numbers,** by their types. No turnip is made or lost, the only
-  new coins are the Exchange's bounties, and your purse and barrow never go below zero.
+- **Quantities and money are whole numbers,** by their types. During a day no turnip is made or
+  lost, the only new coins are the Exchange's bounties, and your purse and barrow never go below
+  zero.
 - **Traders revise their prices only from news and deals that they've witnessed.** The price of a
   wish depends only on the trader's opinion and their fixed keenness, and is within that keenness of
   the opinion. As time passes, an opinion changes only when the newsboy is due at that seat, and
@@ -87,6 +89,16 @@ session.stet, and those about the player's input are in app.stet and gesture.ste
 - **The cart's load is exactly what was in your barrow,** season by season. Profit is what the purse
   gained, less a coin for each of those turnips, and having any limits you to one star.
 - **Each number from 1 to 9 has fingers that add up to it.**
+- **Nothing goes astray overnight.** Each delivered turnip is eaten or is in the next morning's
+  barrow, and supper is one of each season. The carter is paid as much as the purse can cover, the
+  rest is owed, and the purse never goes below zero.
+- **The week's books balance.** After each evening the days' profits add up to the purse, less any
+  debt, less 20. The week's stars and its bests follow the rules above.
+- **A day counts once,** and exactly when the saved week is still as it was that morning.
+- **The tip comes true, and is yours alone.** Today's tip is the story that's due tomorrow, and the
+  newsboy sets out with it at the time of the first bulletin. The traders open just as they would
+  have without it, and it moves no price until he reaches them.
+- **Single days and weeks are saved apart,** and an unfinished week is replaced only after a yes.
 
 Where those proofs stop:
 
@@ -96,6 +108,9 @@ Where those proofs stop:
 - They're about a session's methods, so they wouldn't notice game.stet replacing the whole session.
   It does that only to begin a day, and it's checked that only the front page and the evening's
   screen can ask it to.
+- That the page hands the week the bell's own purse and barrow, and opens the next day from the
+  saved week, is only tested. So is the browser's storage, which has no lock: if two tabs' bells
+  ring within a few milliseconds, both may say that they counted, though only one is kept.
 - They count ticks, and don't say that the page keeps the clock ticking or rings the bell when it
   runs out. Nor do they say that nothing panics. A few checks are made at run time, such as that the
   newsboy has a story to tell.
@@ -105,7 +120,10 @@ The rest is only tested:
 
 - What the page shows. Tests count the drawn fingers, and read back each glove's color and emblem,
   the marks on those who have heard the news, the ticket, the purse, the barrow, the patience bars,
-  the rope, the newsboy's place, the pile at the house and the final sums.
+  the rope, the newsboy's place, the pile at the house and the final sums. In a week they read the
+  debt, the night's figures, the offer to continue, the account, and the tip and when it shows.
+- That nothing overlaps on a week's screens at 1280x800, 390x800, 360x640 and 844x390, and that the
+  tip doesn't move the pit.
 - That the ticket's total and verdict are in view, on nine sizes of screen, and that every lasso is
   whole, in both shapes of the pit.
 - That a pause doesn't count toward a rest, that nobody needs one at the opening, and that hands do
@@ -116,14 +134,14 @@ The rest is only tested:
 - That each story moves the season that its headline is about, the way that it suggests, and how
   many bulletins a day has.
 - The exact price that a trader names, which way a witness moves on seeing prices on both sides of
-  their own, and the profit that each star takes.
+  their own, and the profit that each of a day's stars takes.
 - That the crowd's sets of wishes cancel out, and that a quick player can earn three stars on each
   day, which a bot tries on a few seeds.
 
 Tests read the markup, so a style sheet could paint over a color unnoticed. No test sends a screen
 reader's click. That has been tried by hand, through Chromium's accessibility interface.
 
-The sounds run in a test, but nobody has listened to them. The stars' targets were set by that bot,
+The sounds run in a test, but nobody has listened to them. The days' targets were set by that bot,
 and not by people playing.
 
 ## Where the brief was silent
@@ -144,6 +162,16 @@ and not by people playing.
 - A swapper names no price, and backs out on hearing that what they offer has become dearer.
 - At the bell each leftover turnip costs a coin to cart, and having any limits you to one star.
 - The browser keeps each day's best and the two settings. A reload ends the day that's being played.
+- A week's four tips are drawn as it starts, so a day that's played again gives the same tip. Its
+  crowd and its other news are new.
+- A tip's story can push a price to 1 or 9, where it stops, since it has to fit on a hand.
+- Friday has its carter and its supper too, so the final purse is what's left once he's paid.
+  Turnips that are left after Friday are worth nothing.
+- Friday's account is shown once, in the tab that counted Friday. Its bests are saved at the bell.
+- An evening leads to whichever day the saved week has come to, even if another tab took it there.
+- If the browser has no room, a week goes on in its tab until that's reloaded. A saved week that
+  can't be read, or whose books don't balance, is left out, and so is the best week.
+- On an upright screen a week keeps room for the tip all day, so its pit may be a little smaller.
 
 ## The code
 
@@ -151,13 +179,14 @@ It's all in site/src, where a file's styles and tests are beside it.
 
 | Part | Files |
 |-|-|
-| The rules, with no vars or views | goods, signal, opinion, trader, deal, market, promises, session, reckoning |
+| The rules, with no vars or views | goods, signal, opinion, trader, deal, market, promises, session, reckoning, night, week, diary |
 | What happens in a day | day, crowd, newsboy, lesson |
 | State and input | game, gesture, keys, memory, screen, sound |
-| Screens and their parts | app, front, trading, home, handbook, bar, ticket, handshake, bulletin, guide, stars, words |
+| Screens and their parts | app, front, offer, trading, home, overnight, account, handbook, bar, ticket, handshake, bulletin, tip, guide, stars, words |
 | Drawings and their geometry | pit, poster, floor, figure, face, hand, cast, colors, rope, payoff, cottage, pile, stage |
 
-It uses Stet's look, icons, dialog and shortcuts. Two parts that might have fitted were left out.
+It uses Stet's look, icons, dialog and shortcuts, and extra/data_table for the week's account. Two
+parts that might have fitted elsewhere were left out.
 The ticket and the day's sums are receipts of a few lines with nothing to sort or filter, so they're
 lists and not extra/data_table. What came of a deal is written on the ticket and not in a toast,
 which on a phone would cover part of the game.
