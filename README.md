@@ -25,6 +25,11 @@ It's written in Stet, whose pages are experimental. It has been tried only in Ch
 - **Play a single day, or a whole week.** Each day takes two minutes at most. Monday and Tuesday
   open with a lesson. From Wednesday the numbers aren't written on the gloves, unless you turn them
   on under "How to play".
+- **Go home early,** from the pause, to keep the day without waiting for the clock. The pause says
+  what its profit would be, after carting. The bell rings at once, and a loop that's still drawn is
+  dropped. The day then counts like any other, alone or in a week, and leaving costs nothing extra.
+  The evening says what the clock showed, and nothing else records it. You can't go while a lesson
+  is waiting for its deal. "Give up the day" loses the day instead.
 
 ## A whole week
 
@@ -42,7 +47,8 @@ empty barrow. Single days never change a week, and a week's days never change th
   carting, paid or not. Paying an old debt doesn't count again. Its stars follow the usual rules.
 - **The tip.** From Monday to Thursday, at 0:20, you're told tomorrow's first headline. It's drawn
   at random, about a season that's traded today, and it always comes true at the usual time of the
-  first bulletin, whatever prices have done. Traders learn it only when the newsboy reaches them.
+  first bulletin, whatever prices have done, unless you've gone home by then. Traders learn it only
+  when the newsboy reaches them. The evening shows the tip even if you left before 0:20.
 - **Friday's account** lists the five days. Profits of 310, 620 and 930 earn the week's three stars.
   Any turnip in the barrow at Friday's bell limits the week to one star, but earlier deliveries
   don't. The front page shows the best profit and the most stars of any finished week.
@@ -159,6 +165,9 @@ and not by people playing.
   screen has no total on its ticket, and shows a good loop's sum on the handshake.
 - If a key or a button takes anyone out of the loop during a drag, the drag is over.
 - The clock stops for a pause, and for as long as the device is frozen.
+- Going home early ends the day where it stands. The newsboy leaves his round unfinished, and news
+  that wasn't yet due never breaks, even if it was yesterday's tip.
+- While a lesson is waiting for its deal, the pause gives no profit either.
 - A swapper names no price, and backs out on hearing that what they offer has become dearer.
 - At the bell each leftover turnip costs a coin to cart, and having any limits you to one star.
 - The browser keeps each day's best and the two settings. A reload ends the day that's being played.
