@@ -45,6 +45,22 @@ test "an empty purse pays nothing, and the carting is added to the debt" {
   expect text(tab, "#offer") == "Friday opens with 0 coins, 3 spring and 8 owed."
 }
 
+test "three seasons are listed with a comma, and two without" {
+  (wednesday, carting, supper) = each(
+    (
+      Goods { spring: 13, autumn: 13, winter: 13 },
+      "Carting 12 spring, 12 autumn and 12 winter",
+      "1 spring, 1 autumn and 1 winter",
+    ),
+    (Goods { spring: 3, winter: 4 }, "Carting 2 spring and 3 winter", "1 spring and 1 winter"),
+  )
+
+  tab = continue_week(week_after([Goods { coins: 27 }, Goods { coins: 30 }, wednesday]))
+  wait_for_evening(tab)
+  expect tab.is_visible("Thursday evening") and tab.is_visible(carting)
+  expect text(tab, ".overnight li:last-child") == "Eaten at supper {supper}"
+}
+
 test "when two tabs trade the same day, only the first bell counts" {
   set_time_limit(120s)
   first = continue_week(week_after([Goods { coins: 27 }]))

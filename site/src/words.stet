@@ -10,8 +10,14 @@ pub fn signed(number: Int) -> Text {
   if number < 0 { "−{-number}" } else if number > 0 { "+{number}" } else { "0" }
 }
 
+// Joins the parts as in "a, b and c".
+fn listed(parts: [Text]) -> Text {
+  if parts.size <= 2 { return parts.join(" and ") }
+  "{parts[..parts.size - 1].join(", ")} and {parts[parts.size - 1]}"
+}
+
 // Lists the turnips that there are more than none of, as in "2 spring and 1 winter".
-pub fn turnips(held: Goods) -> Text { heaps(held).join(" and ") }
+pub fn turnips(held: Goods) -> Text { listed(heaps(held)) }
 
 fn heaps(held: Goods) -> List<Text> {
   Season.all
@@ -24,7 +30,7 @@ pub fn holdings(stock: Goods, debt: Int) -> Text {
   var parts = [stock.coins.with_noun("coin", "coins")] + heaps(stock)
   if stock.has_no_turnips() { parts.push("an empty barrow") }
   if debt > 0 { parts.push("{debt} owed") }
-  "{parts[..parts.size - 1].join(", ")} and {parts[parts.size - 1]}"
+  listed(parts)
 }
 
 // Says what a story does to a price, as in "spring up 3".
@@ -63,6 +69,10 @@ pub fn done(proceeds: Goods) -> Text {
 expect barrow_change(Goods { spring: 2, autumn: -1, winter: 3 })
   == "You’d be rid of 1 autumn, but left with 2 spring and 3 winter."
 
+expect barrow_change(Goods { spring: 1, autumn: 2, winter: 3 })
+  == "You’d be left with 1 spring, 2 autumn and 3 winter."
+
+expect turnips(Goods {}) == "" and turnips(Goods { autumn: 4 }) == "4 autumn"
 expect holdings(Goods { coins: 1, autumn: 2, winter: 3 }, 0) == "1 coin, 2 autumn and 3 winter"
 expect clock(65) == "1:05"
 expect [signed(-3), signed(0), signed(4)] == ["−3", "0", "+4"]
