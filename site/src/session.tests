@@ -30,6 +30,34 @@ test "at the bell the clock stops, every hand drops, and nothing trades" {
   expect session.close() == :too_late
 }
 
+test "going home early ends the day at any tick, and a loop that's drawn trades nothing" (
+  today: Day,
+  seed: u16,
+  share: u8,
+) {
+  var session = Session(today, seed)
+  if session.is_in_lesson() { close_lesson(edit session) }
+  for _ in 0..(today.ticks() - 1) * share / 255 { session.tick() }
+  _ = close_any_deal(edit session)
+  for seat in 0..deal.seat_count { _ = session.rope_in(seat) }
+  before = copy session
+  session.end_early()
+  session.tick()
+  expect session.close() == :too_late
+  expect session.seconds_left() == 0 and session.left_at == before.seconds_left()
+  expect session.pit.traders.all(trader => trader.signal() is none)
+  expect session.pit.broker == before.pit.broker and session.deals == before.deals
+  expect session.round == before.round and session.spreading() is none
+}
+
+test "the time of leaving is the one that the clock showed, even on the first and last ticks" {
+  (ticks, seconds) = each((0, 100), (9, 100), (10, 99), (999, 1))
+  var session = Session(:wednesday, 1)
+  for _ in 0..ticks { session.tick() }
+  session.end_early()
+  expect session.left_at == seconds
+}
+
 test "every bulletin reaches every trader once, before the next one and before the bell" {
   today = each(Day.wednesday, Day.thursday, Day.friday)
   var session = Session(today, each(0..5)), visits = List.filled(deal.seat_count, 0)
