@@ -61,6 +61,12 @@ pub fn resume() {
   if @phase == :paused { @phase = :trading }
 }
 
+pub fn go_home_early() {
+  if @phase != :paused or @current.is_in_lesson() { return }
+  @current.end_early()
+  ring_bell()
+}
+
 pub fn rope_in(seat: Seat) {
   if @phase != :trading or not @current.rope_in(seat) { return }
   @notice = ""

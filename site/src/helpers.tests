@@ -207,6 +207,17 @@ pub fn wait_until(tab: BrowserTab, seconds_left: Int) {
   wait(1s * (60 * minutes + seconds - seconds_left))
 }
 
+pub fn pause_at(tab: BrowserTab, seconds_left: Int) {
+  wait_until(tab, seconds_left)
+  tab.click("Pause")
+}
+
+// Goes from the pause, through the bell, to the evening.
+pub fn go_home(tab: BrowserTab) {
+  tab.click("Go home early")
+  wait(2s)
+}
+
 pub fn wait_for_evening(tab: BrowserTab) {
   wait_until(tab, 0)
   wait(2s)

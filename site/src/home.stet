@@ -20,6 +20,9 @@ pub view Home() {
       // The focus isn't put on a button, which an Enter meant for one last deal would press.
       <h1 tabindex="-1" autofocus>{heading(@broker)}</h1>
       <p class="story">{story(@broker.all_turnips())}</p>
+      if game.current.left_at is some(seconds) {
+        <p id="early">"You went home early, at {words.clock(seconds)}."</p>
+      }
       <Sums opening={@opening} broker={@broker} deal_count={game.current.deals.size}/>
       <div class="rating">
         <StarRow earned={reckoning.stars(@today, @opening, @broker)}/>

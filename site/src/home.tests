@@ -1,6 +1,7 @@
 import test_tabs { css, wait }
 import ./helpers {
-  buy_a_lot, colored, pick, start, text, trade_a_pair, trade_through_monday, wait_for_trader,
+  buy_a_lot, colored, go_home, label, pause_at, pick, roped, shake_with, start, text, trade_a_pair,
+  trade_through_monday, wait_for_evening, wait_for_seller, wait_for_trader,
 }
 import ./market { fresh_start }
 
@@ -86,4 +87,83 @@ test "the first star lights in the bar as the profit reaches 40" {
   }
 
   expect text(tab, "#goal, .bar .stars") == "{80 - profit} to go | ★☆☆"
+}
+
+test "going home early is offered after the lesson, rings the bell at once, and keeps the day" {
+  tab = start("Monday")
+  tab.click("Pause")
+  expect text(tab, "dialog button") == "Give up the day | Back to the pit"
+  expect tab.count(css("#keeps")) == 0
+  tab.click("Back to the pit")
+  shake_with(tab, [8, 2])
+  pause_at(tab, 70)
+  expect text(tab, "dialog button") == "Give up the day | Go home early | Back to the pit"
+  expect text(tab, "#loses") == "Loses the day, and every deal that you’ve made in it."
+  expect text(tab, "#keeps") == "Keeps the day, with a profit of +7 after carting."
+  expect tab.count(css(".arm")) > 0
+
+  wait(1m)
+  tab.click("Go home early")
+  expect text(tab, "#clock, .bell") == "0:00 | Hands down!" and tab.count(css("dialog, .arm")) == 0
+  for seat in 0..10 { expect label(tab, seat).ends_with("is resting") }
+  wait(2s)
+  expect text(tab, "h1, #early, .total dd, .stars")
+    == "Not a turnip in sight | You went home early, at 1:10. | +7 | ☆☆☆"
+  tab.click("Choose a day")
+  expect text(tab, "#record-monday .best") == "Best +7"
+}
+
+test "the pause's profit is after carting, and the next evening forgets the early night" {
+  tab = start("Monday")
+  shake_with(tab, [8])
+  pause_at(tab, 60)
+  expect text(tab, "#purse, #barrow, #keeps strong") == "5 | 3 spring | −18"
+  go_home(tab)
+  expect text(tab, "h1, #early, .total dd")
+    == "A delivery of 3 turnips | You went home early, at 1:00. | −18"
+
+  tab.click("Try Monday again")
+  shake_with(tab, [8, 2])
+  wait_for_evening(tab)
+  expect text(tab, ".total dd") == "+7" and not tab.has_text(css("main"), "early")
+}
+
+test "a loop that could have been closed is dropped on going home, and no key closes it" {
+  tab = start("Monday")
+  shake_with(tab, [8, 2])
+  wait(2s)
+  (seller, _) = wait_for_seller(tab, (_, cost) => cost <= 27)
+  pick(tab, [seller])
+  expect text(tab, "#verdict").starts_with("You’d be left with") and text(tab, "#clock") > "0:45"
+  tab.click("Pause")
+  expect text(tab, "#keeps strong") == "+7"
+  tab.press_in("Go home early", each("enter", "space"))
+  for key in ["enter", "p", "escape"] { tab.press(key) }
+  expect roped(tab).is_empty() and text(tab, "#purse, #barrow, .bell") == "27 | empty | Hands down!"
+  wait(2s)
+  expect text(tab, "h1, .account dt, .account dd")
+    == "Not a turnip in sight | Purse after 1 deal | 27 | What you came with | −20 | Profit | +7"
+}
+
+test "a day that's left early earns its stars" {
+  tab = start("Monday")
+  var profit = 0
+  while profit < 40 {
+    profit += trade_a_pair(tab)
+    wait(1s)
+  }
+
+  tab.click("Pause")
+  go_home(tab)
+  expect text(tab, ".total dd, .stars") == "+{profit} | ★☆☆"
+  tab.click("Choose a day")
+  expect text(tab, "#record-monday .stars, #record-monday .best") == "★☆☆ | Best +{profit}"
+}
+
+test "the bell sends the newsboy home too" {
+  tab = start("Friday")
+  pause_at(tab, 95)
+  expect tab.count(css(".newsboy")) == 1
+  tab.click("Go home early")
+  expect tab.count(css(".newsboy")) == 0 and text(tab, ".bell") == "Hands down!"
 }

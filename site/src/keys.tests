@@ -74,6 +74,18 @@ test "P ends a pause, in which nobody has rested" {
   expect text(tab, "#clock") == "1:14"
 }
 
+test "Enter, Escape and P each lead back to the pit, though going home is offered" {
+  tab = start("Monday")
+  for key in ["i", "c", "enter"] { tab.press(key) }
+  for (key, clock) in [("enter", "1:14"), ("escape", "1:13"), ("p", "1:12")] {
+    tab.click("Pause")
+    expect tab.is_visible("Go home early") and tab.is_focused("Back to the pit")
+    tab.press(key)
+    wait(1s)
+    expect text(tab, "#clock") == clock and tab.count(css("dialog, .bell")) == 0
+  }
+}
+
 type Pausing = key | button | hiding
 
 test "P ends any pause, wherever the focus is, and leaves the loop and the keys as they were" {

@@ -8,8 +8,10 @@ import ./handbook { Handbook }
 import ./keys
 import ./memory
 import ./pit { Pit }
+import ./reckoning
 import ./ticket { Ticket }
 import ./tip { Whisper }
+import ./words
 
 pub view Trading() {
   <div class="trading" class.in-week={game.morning is not none}>
@@ -46,9 +48,27 @@ pub view Trading() {
 
 // A key never leaves a dialog, so the page's own handler wouldn't hear P.
 view Pause() {
+  live profit = reckoning.profit(game.current.pit.opening, game.current.pit.broker)
+
   <Handbook title="Paused" on.close={game.resume()} on.keydown={keys.press(event)}>
-    <button on.click={game.leave()}>"Give up the day"</button>
-    <button class="primary" autofocus on.click={game.resume()}>"Back to the pit"</button>
+    <div class="ways-out">
+      <div>
+        <button aria-describedby="loses" on.click={game.leave()}>"Give up the day"</button>
+        <p id="loses"><b>"Loses the day,"</b> " and every deal that you’ve made in it."</p>
+      </div>
+      if not game.current.is_in_lesson() {
+        <div>
+          <button aria-describedby="keeps" on.click={game.go_home_early()}>"Go home early"</button>
+          <p id="keeps">
+            <b>"Keeps the day,"</b>
+            " with a profit of "
+            <strong>{words.signed(@profit)}</strong>
+            " after carting."
+          </p>
+        </div>
+      }
+      <button class="primary" autofocus on.click={game.resume()}>"Back to the pit"</button>
+    </div>
   </Handbook>
 }
 

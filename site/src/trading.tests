@@ -1,9 +1,9 @@
-// These measure the screens of a week, when there's the most to show.
+// These measure the screens, mostly of a week, when there's the most to show.
 import test_tabs { BoundingBox, BrowserTab, css, wait }
 import ./goods { Goods }
 import ./helpers {
-  continue_week, drag_through, is_inside, rope_a_crowd, text, wait_for_evening, wait_until,
-  week_after,
+  continue_week, drag_through, go_home, is_inside, rope_a_crowd, shake_with, start, text,
+  wait_for_evening, wait_until, week_after,
 }
 import ./week { Week }
 
@@ -74,6 +74,21 @@ test "Tuesday's lesson leaves room for the tip and a long verdict" {
   }
 }
 
+test "the pause's three buttons and its profit are in view without scrolling" {
+  set_time_limit(3m)
+  tab = start("Monday")
+  shake_with(tab, [8, 2])
+  for (width, height) in screens[..] + [(568, 320), (320, 568), (680, 900)] {
+    tab.resize(width, height)
+    tab.click("Pause")
+    parts = "dialog h2, dialog button, #loses, #keeps"
+    expect tab.count(css(parts)) == 6 and not tab.overflows_horizontally(css("dialog"))
+    expect is_inside(tab.bounding_box(css("dialog")), window(width, height))
+    expect_apart(tab, parts, tab.bounding_box(css("dialog")))
+    tab.click("Back to the pit")
+  }
+}
+
 // These screens may scroll down, but not sideways.
 fn expect_tidy_page(tab: BrowserTab, parts: Str) {
   for (width, height) in screens {
@@ -99,4 +114,14 @@ test "nothing overlaps or is cut off in the evening, on the front page or in the
     tab.resize(width, height)
     expect not tab.overflows_horizontally(css(":has(> table)"))
   }
+}
+
+test "nothing overlaps or is cut off in an early evening" {
+  set_time_limit(3m)
+  tab = continue_week(laden_thursday())
+  tab.set_reduced_motion(true)
+  tab.click("Pause")
+  go_home(tab)
+  expect text(tab, "#early") == "You went home early, at 1:50."
+  expect_tidy_page(tab, ".scene, h1, p, dt, dd, li, .stars, button")
 }
