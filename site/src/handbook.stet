@@ -66,6 +66,12 @@ view Rules() {
       " Spare turnips go in your barrow, and a later loop can use them. At the bell they’re carted to"
       " your house for a coin each, and hold you to one star."
     </li>
+    <li>
+      <b>"Leave when you like."</b>
+      " Once any lesson is done, “Go home early” in the pause rings the bell at once. A loop that’s"
+      " still drawn is dropped, and the day counts like any other, at no extra cost. “Give up the day”"
+      " loses it instead."
+    </li>
   </ul>
 }
 
@@ -98,7 +104,8 @@ view WeekRules() {
       <dt>"Use your tip."</dt>
       <dd>
         "At 0:20, from Monday to Thursday, you’re told tomorrow’s first headline, about a season"
-        " that’s traded today. It always comes true, and no trader knows until the newsboy gets there."
+        " that’s traded today. If you leave sooner, you’re told that evening. It always comes true,"
+        " unless you’ve gone home before it’s due, and no trader knows until the newsboy gets there."
       </dd>
     </div>
     <div>

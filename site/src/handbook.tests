@@ -67,3 +67,11 @@ test "the rules of a week are there too, with the targets that its stars really 
     expect text(tab, ".handbook dd").contains(rule)
   }
 }
+
+test "the rules say how to go home early, and what becomes of the tip" {
+  tab = open_tab("/")
+  tab.click("How to play")
+  for rule in ["“Go home early” in the pause", "counts like any other", "told that evening"] {
+    expect text(tab, ".handbook").contains(rule)
+  }
+}
