@@ -24,6 +24,10 @@ claim never uses Session.close except [keys.carry_out, gesture.release, Handshak
 claim never uses game.toggle except [keys.carry_out, pit.Place]
 claim never uses Session.tick except [game.keep_time]
 
+// Only the pause can end a day early.
+claim never uses Session.end_early except [game.go_home_early]
+claim never uses game.go_home_early except [trading.Pause]
+
 // Beginning a day replaces the session, so only the screens between days may do it.
 claim never uses game.begin except [front.DayButton, Home]
 claim never uses game.continue_week except [offer.WeekOffer, offer.ask_to_start, overnight.WayOn]

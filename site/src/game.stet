@@ -62,6 +62,9 @@ pub fn resume() {
 }
 
 pub fn go_home_early() {
+  // Going home makes no deal. Only closing a loop moves a session's goods.
+  claim never uses Session.close
+
   if @phase != :paused or @current.is_in_lesson() { return }
   @current.end_early()
   ring_bell()

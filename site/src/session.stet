@@ -35,6 +35,8 @@ pub type Session {
   }
   // Profit is always measured from the same morning.
   claim every method { @pit.opening == old @pit.opening }
+  // Only a deal changes the purse or the barrow.
+  claim every method except [close] { @pit.broker == old @pit.broker }
   // Only the player changes the loop.
   claim every method except [rope_in, let_go, drop_rope, close] { identical(@links, old @links) }
   // Drawing it does nothing else.
