@@ -87,13 +87,17 @@ are in night.stet, week.stet and diary.stet.
   the opinion. As time passes, an opinion changes only when the newsboy is due at that seat, and
   only for the season in his news. A deal changes only the opinions of those in it and next to
   them, by a coin at most, and only toward a price that they saw for that season.
-- **The newsboy reaches everyone.** Once he has set out, no deal or later bulletin ends his round,
-  each trader takes in the news as he gets to them, and he has time to finish before the bell.
+- **The newsboy reaches everyone,** unless you go home first. Once he has set out, no deal or later
+  bulletin ends his round, each trader takes in the news as he gets to them, and he has time to
+  finish before the clock runs out.
 - **Hands stay up until their time runs out,** unless the trader deals, backs out of a swap, or the
   bell rings.
 - **Hands that come down stay down for a full second of the day's clock,** however they came down.
 - **The cart's load is exactly what was in your barrow,** season by season. Profit is what the purse
   gained, less a coin for each of those turnips, and having any limits you to one star.
+- **Going home makes no deal.** Only a deal changes your purse or barrow. Ending a day early leaves
+  them, its deals and its profit exactly as they were, whatever loop is drawn. It notes the time that
+  the clock showed, takes the clock to 0:00 and brings every hand down, and no loop closes after it.
 - **Each number from 1 to 9 has fingers that add up to it.**
 - **Nothing goes astray overnight.** Each delivered turnip is eaten or is in the next morning's
   barrow, and supper is one of each season. The carter is paid as much as the purse can cover, the
@@ -102,8 +106,8 @@ are in night.stet, week.stet and diary.stet.
   debt, less 20. The week's stars and its bests follow the rules above.
 - **A day counts once,** and exactly when the saved week is still as it was that morning.
 - **The tip comes true, and is yours alone.** Today's tip is the story that's due tomorrow, and the
-  newsboy sets out with it at the time of the first bulletin. The traders open just as they would
-  have without it, and it moves no price until he reaches them.
+  newsboy sets out with it at the time of the first bulletin, if the day gets that far. The traders
+  open just as they would have without it, and it moves no price until he reaches them.
 - **Single days and weeks are saved apart,** and an unfinished week is replaced only after a yes.
 
 Where those proofs stop:
@@ -114,6 +118,10 @@ Where those proofs stop:
 - They're about a session's methods, so they wouldn't notice game.stet replacing the whole session.
   It does that only to begin a day, and it's checked that only the front page and the evening's
   screen can ask it to.
+- It's checked that only the pause can end a day early, and that doing so never tries to close a
+  loop. That it then rings the bell and saves the day, and that nothing trades during a pause, is
+  only tested. The pause and the evening get their profit from the same proved sum, but that they
+  show the same figure is only tested too.
 - That the page hands the week the bell's own purse and barrow, and opens the next day from the
   saved week, is only tested. So is the browser's storage, which has no lock: if two tabs' bells
   ring within a few milliseconds, both may say that they counted, though only one is kept.
@@ -130,6 +138,8 @@ The rest is only tested:
   debt, the night's figures, the offer to continue, the account, and the tip and when it shows.
 - That nothing overlaps on a week's screens at 1280x800, 390x800, 360x640 and 844x390, and that the
   tip doesn't move the pit.
+- That the pause's three buttons and its profit are in view on seven sizes of screen, that it doesn't
+  offer going home during a lesson, and that an early day is saved just like a full one.
 - That the ticket's total and verdict are in view, on nine sizes of screen, and that every lasso is
   whole, in both shapes of the pit.
 - That a pause doesn't count toward a rest, that nobody needs one at the opening, and that hands do
