@@ -148,7 +148,7 @@ test "an early day has the usual night, and its tip whether or not that had been
 
   tab.click("On to Tuesday")
   tab.click("Pause")
-  expect not tab.is_visible("Go home early")
+  expect text(tab, "dialog button") == "Give up the day | Back to the pit"
   tab.click("Back to the pit")
   shake_with(tab, [8, 0, 3])
   wait_until(tab, 20)
