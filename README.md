@@ -95,9 +95,10 @@ are in night.stet, week.stet and diary.stet.
 - **Hands that come down stay down for a full second of the day's clock,** however they came down.
 - **The cart's load is exactly what was in your barrow,** season by season. Profit is what the purse
   gained, less a coin for each of those turnips, and having any limits you to one star.
-- **Going home makes no deal.** Only a deal changes your purse or barrow. Ending a day early leaves
-  them, its deals and its profit exactly as they were, whatever loop is drawn. It notes the time that
-  the clock showed, takes the clock to 0:00 and brings every hand down, and no loop closes after it.
+- **Going home makes no deal.** During a day, only a deal changes your purse or barrow. Ending the
+  day early leaves them, its deals and its profit exactly as they were, whatever loop is drawn. It
+  notes the time that the clock showed, takes the clock to 0:00 and brings every hand down, and no
+  loop closes after it.
 - **Each number from 1 to 9 has fingers that add up to it.**
 - **Nothing goes astray overnight.** Each delivered turnip is eaten or is in the next morning's
   barrow, and supper is one of each season. The carter is paid as much as the purse can cover, the
