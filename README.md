@@ -59,34 +59,35 @@ empty barrow. Single days never change a week, and a week's days never change th
 
 ## The rules that it keeps
 
-These are proved, for every call that returns. The claims are mostly in site/src/market.stet and
-session.stet. Those about the player's input are in app.stet and gesture.stet, and those about a week
-are in night.stet, week.stet and diary.stet.
+These rules are proved, within the limits that are listed after them. The claims are mostly in
+site/src/market.stet and session.stet. Those about the player's input are in app.stet and
+gesture.stet, and those about a week are in night.stet, week.stet and diary.stet.
 
 - **A deal completes for everyone in it, or for nobody.** The loop that's closed is the one that was
-  drawn. It goes through exactly when there's time on the clock, it has someone in it, every trader
-  in it is making the signal that they were roped in on, and you can make up what doesn't cancel out.
-  Otherwise nothing in the market changes, and the reason that it gives is true. A loop that's
-  refused for a changed signal is dropped whole.
+  drawn. It goes through if there's time on the clock, it has someone in it, every trader in it is
+  making the signal that they were roped in on, and your purse and barrow cover any shortfall.
+  Otherwise nobody trades, and the reason for the refusal is true. A loop that's refused for a
+  changed signal is dropped whole.
 - **A broken loop holds again if its trader returns to the very same signal** before you try to
   close it, since everyone then gets what they signal.
 - **Letting go of a drag never changes what's in your barrow.** Any deal that it makes cancels out
-  in every season. That it does make such a deal is only tested.
+  in every season. That letting go makes a deal at all is only tested.
 - **Only you change the loop.** A trader is held to the signal that they were roped in on until
-  they're let go, and time passing changes nothing in it. A press, a move or a release of the
-  pointer, or a key's command, does one thing at most: it ropes one trader in, lets one go, drops
-  the rope or tries to close it. Ringing the bell drops the rope too.
+  they're let go, and the clock changes nothing in the loop until the bell drops the rope. A key,
+  or a press, move or release of the pointer, does one thing at most: it ropes one trader in, lets
+  one go, drops the rope or tries to close the loop.
 - **No trader pays more or receives less than they signaled.** Each one in the loop gets exactly
   their signal, and no other trader's goods move. You get the difference, and the bounty if the
   turnips cancel out.
 - **Quantities and money are whole numbers,** by their types. During a day no turnip is made or
   lost, the only new coins are the Exchange's bounties, and your purse and barrow never go below
   zero.
-- **Traders revise their prices only from news and deals that they've witnessed.** The price of a
-  wish depends only on the trader's opinion and their fixed keenness, and is within that keenness of
-  the opinion. As time passes, an opinion changes only when the newsboy is due at that seat, and
-  only for the season in his news. A deal changes only the opinions of those in it and next to
-  them, by a coin at most, and only toward a price that they saw for that season.
+- **Traders revise their prices only from news and deals that they've witnessed.** Each has an
+  opinion of what a season is worth, and a fixed margin that they'll give away to get a deal. Their
+  price for a wish depends only on those two, and is within that margin of the opinion. News changes
+  an opinion only when the newsboy reaches that trader, and only for the season in his story. A deal
+  changes only the opinions of those in it and next to them, by a coin at most, toward a price that
+  they saw for that season.
 - **The newsboy reaches everyone,** unless you go home first. Once he has set out, no deal or later
   bulletin ends his round, each trader takes in the news as he gets to them, and he has time to
   finish before the clock runs out.
@@ -101,35 +102,44 @@ are in night.stet, week.stet and diary.stet.
   loop closes after it.
 - **Each number from 1 to 9 has fingers that add up to it.**
 - **Nothing goes astray overnight.** Each delivered turnip is eaten or is in the next morning's
-  barrow, and supper is one of each season. The carter is paid as much as the purse can cover, the
-  rest is owed, and the purse never goes below zero.
+  barrow, and supper is one of each season that was delivered. The carter is paid as much as the
+  purse can cover, the rest is owed, and the purse never goes below zero.
 - **The week's books balance.** After each evening the days' profits add up to the purse, less any
-  debt, less 20. The week's stars and its bests follow the rules above.
-- **A day counts once,** and exactly when the saved week is still as it was that morning.
+  debt, less the 20 that you came with. The week's stars and its bests follow the rules above.
+- **A week's day counts once.** It counts if the saved week is still as it was that morning, and
+  not otherwise.
 - **The tip comes true, and is yours alone.** Today's tip is the story that's due tomorrow, and the
   newsboy sets out with it at the time of the first bulletin, if the day gets that far. The traders
-  open just as they would have without it, and it moves no price until he reaches them.
-- **Single days and weeks are saved apart,** and an unfinished week is replaced only after a yes.
+  open just as they would have without it, and it moves no price until he reaches them. That it
+  doesn't sway what they ask to trade in the meantime is only tested.
+- **Single days and weeks are saved apart.** A day that's marked as part of a week is never saved as
+  a single day, or the other way round. That each day is marked correctly is only tested.
+- **Starting over asks first.** If the page finds an unfinished week, it starts another only after a
+  yes. Finding that week is only tested, and one that can't be read is replaced without asking.
 
 Where those proofs stop:
 
-- They don't say which move a press means, or which trader it's on. Nor do they cover the markup
-  that calls those handlers, or the buttons' own. It's only checked that no other part of the page
-  can rope in, let go, drop or close.
-- They're about a session's methods, so they wouldn't notice game.stet replacing the whole session.
-  It does that only to begin a day, and it's checked that only the front page and the evening's
-  screen can ask it to.
-- It's checked that only the pause can end a day early, and that doing so never tries to close a
-  loop. That it then rings the bell and saves the day, and that nothing trades during a pause, is
-  only tested. The pause and the evening get their profit from the same proved sum, but that they
-  show the same figure is only tested too.
-- That the page hands the week the bell's own purse and barrow, and opens the next day from the
-  saved week, is only tested. So is the browser's storage, which has no lock: if two tabs' bells
-  ring within a few milliseconds, both may say that they counted, though only one is kept.
-- They count ticks, and don't say that the page keeps the clock ticking or rings the bell when it
-  runs out. Nor do they say that nothing panics. A few checks are made at run time, such as that the
-  newsboy has a story to tell.
-- No claim says what's drawn.
+- **They say nothing of what's drawn.** In these rules, a trader's signal is the one in the game's
+  memory. That the gloves and the ticket show that signal is only tested, as is every figure on the
+  screen.
+- **They don't say that a press does what you meant,** or which trader or button it lands on. "One
+  thing at most" leaves out the buttons, and the markup that passes each event on. For those, the
+  compiler checks only which parts of the page can rope in, let go, drop or close. REVIEWS.md has a
+  case where one tap both ropes a trader in and makes a deal.
+- **A day's rules wouldn't notice the page swapping that day for a new one.** The compiler checks
+  that only the front page and the evening's screen can ask for a new day.
+- **Going home is proved only as far as ending the trading.** The compiler checks that only the pause
+  can do it, and that it never tries to close a loop. It's only tested that the bell then rings and
+  the day is saved, that nothing trades during a pause, and that the pause and the evening show the
+  same profit.
+- **Saving and loading are only tested.** That includes handing the week the purse and barrow that
+  the bell found, and opening the next day from the saved week. If two tabs' bells ring within a few
+  milliseconds, both may show the day as counted, though only one is kept. A browser that's killed
+  may lose a day that has just counted.
+- **They go by the game's own clock.** They don't say that the page keeps it ticking, or rings the
+  bell when it runs out.
+- **They don't rule out a crash or a hang.** A few things are checked only as the game runs, such as
+  that the newsboy has a story to tell.
 
 The rest is only tested:
 
