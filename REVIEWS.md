@@ -50,3 +50,47 @@ Each of these was seen. None is counted as a bug, and README.md already allows m
 - **A tip can promise more than a price moves.** On "spring up 3", a buyer at 8 went only to 9.
 - **The sound button can cover the barrow's figures.** It does at 320 pixels wide with 2 of each
   season, and just touches them at 360 with 22 spring, 125 autumn and 39 winter.
+
+## 2027-01-09, at b0bc1f7
+
+No new bug was found. The program hasn't changed since the review above, so its bug is still open.
+
+### What was tried
+
+All of it was on the built site, in Chromium. Touch was emulated.
+
+- The proved rules on prices, witnesses, the newsboy and rests, against a separate model that read
+  the page at every tick. Over 30 single days, with 713 deals, 528 refusals and 564 changes of
+  price, every price was explained by what that trader had heard or seen. Every rest lasted a full
+  second, and the fingers always matched the signal.
+- Where a second press lands once the first has changed the screen, on 20 sizes. Double taps didn't
+  start a week over, skip Friday's account or make a deal, even where the buttons line up.
+- Broad fingertips, long presses, flicks, Ctrl and Alt, other keyboard layouts, large fonts, forced
+  colors, phones on their side, and the clock on a processor that's 20 times slower.
+- Leaving the site and coming back, a frozen tab, storage that fills up midweek and is then freed,
+  and an update from d45bf67 while a tab was in the middle of a week's day. Those days all counted.
+
+### For the owner to decide
+
+Each of these was seen. None is counted as a bug.
+
+- **"Shake on it" can ignore a tap that follows a quick drag.** On Tuesday at 390x800, flick from Ida
+  to Agnes and back, and lift the finger while it's moving. The ticket asks for "Shake on it", but a
+  tap a quarter of a second later did nothing, in three tries of three. After the fastest flicks, a
+  tap was still lost at 0.8 seconds. A bare page does the same, so try it on a real phone.
+- **A double tap on "Back to the pit" can change the loop.** The second tap reaches a trader who's
+  under the button. At 390x800, at (70, 232), it let Ida go. At 375x553 it roped Horace into a loop
+  that had canceled out. Nothing was traded.
+- **Enter doesn't shake after a pause that was opened with the mouse.** Rope Ida in, click Pause,
+  click "Back to the pit" and press Enter: the game pauses again. After a click on the sound button,
+  Enter switches the sound.
+- **The bar counts down to stars that turnips rule out.** On a Monday with a profit of 78 and 8
+  turnips, it said "2 to go" over one star. Two more coins wouldn't have earned another, and only the
+  evening said why.
+- **A reload loses the day's deals without asking,** as README.md says, though "Go home early" would
+  have kept them.
+- **With storage full, the evening still says what tomorrow opens with.** It said Thursday, and a
+  reload offered Wednesday. A notice does say that nothing was saved. At 390x664 that notice then
+  covers the ticket's lines until it's dismissed.
+- **Letter keys do nothing on a Cyrillic layout.** The key for Ida, which types "ш" there, roped
+  nobody in.
