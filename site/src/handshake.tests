@@ -1,5 +1,8 @@
-import test_tabs { BrowserTab, css }
-import ./helpers { roped, start_week, text }
+import test_tabs { BrowserTab, css, wait }
+import ./goods { Goods }
+import ./helpers {
+  continue_week, is_inside, label, pick, rope_a_crowd, roped, start, start_week, text, week_after,
+}
 import ./stage { Point, Stage }
 
 with test_tabs
@@ -45,4 +48,95 @@ test "on the smallest phone, one touch on a trader only ropes them in" {
   tap_at(tab, at, :finger)
   expect text(tab, "#purse") == "20" and roped(tab) == [seat]
   expect not text(tab, "#verdict").contains("No deal")
+}
+
+// The smallest windows, square ones, and those on each side of a change in the layout.
+fn windows() -> List<(Int, Int)> {
+  var sizes = List<(Int, Int)>()
+  for width in [320, 375, 454, 455, 568, 705, 961, 1280] {
+    for height in [270, 320, 390, 454, 500, 553, 640, 800] {
+      if width >= 568 or height >= 454 { sizes.push((width, height)) }
+    }
+  }
+
+  sizes
+}
+
+// A week's pit is the smallest when there's a debt, which takes a line of the bar.
+fn tuesday_in_debt() -> BrowserTab { continue_week(week_after([Goods { spring: 1 }])) }
+
+test "in any window, the handshake is big enough to press and covers nobody, even under the mouse" {
+  set_time_limit(8m)
+  tab = if each(true, false) { start("Tuesday") } else { tuesday_in_debt() }
+  tab.set_reduced_motion(true)
+  for key in ["i", "a", "d", "enter"] { tab.press(key) }
+  rope_a_crowd(tab, 10)
+  for (width, height) in windows() {
+    tab.resize(width, height)
+    tab.hover(css("#purse"))
+    resting = tab.bounding_box("Shake on it")
+    expect resting.width >= 44.0 and resting.height >= 44.0
+    tab.hover("Shake on it")
+    hovered = tab.bounding_box("Shake on it")
+    for trader in tab.bounding_boxes(css(".place")) {
+      expect not resting.overlaps(trader) and not hovered.overlaps(trader)
+    }
+  }
+}
+
+test "in any window, the handshake's words are inside it, and large enough to read" {
+  set_time_limit(8m)
+  (seats, wording) = each(([8, 0, 3][..], "+12 | Shake on it"), ([0][..], "4 | autumn short"))
+  tab = tuesday_in_debt()
+  tab.set_reduced_motion(true)
+  pick(tab, seats)
+  expect text(tab, ".handshake > *") == wording
+  for (width, height) in windows() {
+    tab.resize(width, height)
+    button = tab.bounding_box("Shake on it")
+    for line in tab.bounding_boxes(css(".handshake > *")) {
+      expect is_inside(line, button) and line.height >= 11.0
+    }
+  }
+}
+
+test "a tap that wobbles toward a neighbor in the loop doesn't try to close it" {
+  set_time_limit(5m)
+  (shape, width, height) = each((Stage.tall, 320, 454), (Stage.wide, 568, 270))
+  tab = continue_week(week_after(List.filled(4, Goods { spring: 1 })))
+  tab.resize(width, height)
+  tab.set_reduced_motion(true)
+  pit = css(".pit > svg")
+  wobble = 10.0 * shape.width / tab.bounding_box(pit).width
+  wait(12s)
+  calling =
+    List.filled_by(10, seat => Int(seat)).filter(it => not label(tab, it).contains("resting"))
+  expect calling.size >= 8
+  for seat in calling {
+    for neighbor in calling.filter(it => (it - seat).abs() is 1 | 9) {
+      (from, to) = (shape.seat(seat), shape.seat(neighbor))
+      (down, up) = (90.0 / from.distance(to), (90.0 + wobble) / from.distance(to))
+      pick(tab, [neighbor])
+      tab.point_at(pit, from.toward(to, down).x, from.toward(to, down).y)
+      tab.pointer_down()
+      tab.point_at(pit, from.toward(to, up).x, from.toward(to, up).y)
+      tab.pointer_up()
+      expect not text(tab, "#verdict").lower_ascii().contains("deal")
+      expect roped(tab) == [seat, neighbor].sorted()
+      tab.press("escape")
+    }
+  }
+}
+
+test "a touch that comes down on a trader makes no deal, even if the handshake ends up under it" {
+  set_time_limit(3m)
+  tab = start_week()
+  tab.resize(390, 800)
+  ida = tab.bounding_box(css("#seat-8 .reach"))
+  tab.finger_down(css(".pit > svg"), idas_corner.x, idas_corner.y)
+  tab.resize(240, 680)
+  button = tab.bounding_box("Shake on it")
+  expect button.overlaps(ida)
+  tab.finger_up()
+  expect text(tab, "#purse") == "20" and roped(tab) == [8]
 }
