@@ -19,6 +19,8 @@ It's written in Stet, whose pages are experimental. It has been tried only in Ch
 - **Draw a loop.** Drag through traders and back to the first, or tap them and press "Shake on it".
   On a keyboard, a trader's initial ropes them in, Enter shakes, Escape drops the rope, and P
   begins or ends a pause. The letters work with Shift too.
+- **A tap on a trader only ropes them in or lets them go.** "Shake on it" covers nobody, and is at
+  least 44 pixels each way, in any window from 320x454 upright and 568x270 on its side.
 - **Let go to deal,** if the loop's turnips cancel out exactly, in every season. If it would put
   turnips in your barrow or take any out, letting go trades nothing. The loop stays drawn and the
   clock goes on, and you can change the loop, drop the rope or press "Shake on it".
@@ -124,8 +126,7 @@ Where those proofs stop:
   screen.
 - **They don't say that a press does what you meant,** or which trader or button it lands on. "One
   thing at most" leaves out the buttons, and the markup that passes each event on. For those, the
-  compiler checks only which parts of the page can rope in, let go, drop or close. REVIEWS.md has a
-  case where one tap both ropes a trader in and makes a deal.
+  compiler checks only which parts of the page can rope in, let go, drop or close.
 - **A day's rules wouldn't notice the page swapping that day for a new one.** The compiler checks
   that only the front page and the evening's screen can ask for a new day.
 - **Going home is proved only as far as ending the trading.** The compiler checks that only the pause
@@ -153,6 +154,8 @@ The rest is only tested:
   offer going home during a lesson, and that an early day is saved just like a full one.
 - That the ticket's total and verdict are in view, on nine sizes of screen, and that every lasso is
   whole, in both shapes of the pit.
+- That a tap on a trader never closes a loop, even if it wobbles or "Shake on it" ends up under it.
+  That button is measured in 52 windows, on a single day and in a week.
 - That a pause doesn't count toward a rest, that nobody needs one at the opening, and that hands do
   go up again once it's over.
 - Dragging, tapping, the keys, pausing and the saved records. A broken loop is closed by a drag, by
@@ -180,6 +183,7 @@ and not by people playing.
   them in again.
 - A passing rope catches only the head, the body and the middle of the board, so that it can pass
   between neighbors. It may miss a trader's fingers, or catch a bystander.
+- A press is a tap until it has moved more than 15 pixels, and a drag from then on.
 - A pause doesn't count toward a trader's rest, and nobody needs one at the opening. A resting
   trader still hears news and sees deals.
 - The ticket's total and verdict stay in view, and its lines scroll if they don't fit. An upright

@@ -7,8 +7,14 @@ import ./screen
 import ./session { Session, moves_made }
 import ./stage { Point }
 
+// A press is a tap until the pointer has gone this many pixels from where it came down.
+const tap_wobble = 15.0
+
 type Drag {
   pointer: Int,
+  // Where it came down, in the window's pixels.
+  pressed_at: Point,
+  // Where it is in the drawing, once it's more than a tap.
   at: Point? = none,
   // The traders that the pointer has been over.
   visited: Set<Seat> = Set(),
@@ -19,6 +25,7 @@ type Drag {
 }
 
 var drag: Drag? = none
+var was_pit_pressed_last = false
 
 // The rope trails after the pointer, until that's back at the trader whom the loop began with.
 pub live loose_end = if is_back_at_start() { none } else { @drag?.at }
@@ -37,21 +44,36 @@ pub fn press(event: PointerEvent, seat: Seat?) {
   claim moves_made() <= 1
 
   if event.button != 0 { return }
+  @was_pit_pressed_last = true
   @drag = Drag {
     pointer: event.id,
+    pressed_at: in_window(event),
     to_let_go: if seat is some(it) and game.links.has(it) { it } else { none },
   }
 
   pass_over(seat)
 }
 
+fn in_window(event: PointerEvent) -> Point { Point { x: event.client_x, y: event.client_y } }
+
+pub fn press_handshake() { @was_pit_pressed_last = false }
+
+// A finger's click goes to whatever is under it as it lifts, even a button that has only just
+// appeared. A click from a key or a screen reader has no count.
+pub fn began_in_pit(click: PointerEvent) -> Bool { click.click_count > 0 and @was_pit_pressed_last }
+
 pub fn move(event: PointerEvent) {
   claim moves_made() <= 1
 
   if @drag?.pointer != event.id or event.width <= 0.0 { return }
+  if @drag is some(held) and held.is_still_a_tap(event) { return }
   at = screen.shape.point_at(event.x / event.width, event.y / event.height)
   if edit @drag is some(held) { held.at = at }
   pass_over(screen.shape.seat_near(at))
+}
+
+fn Drag.is_still_a_tap(self, event: PointerEvent) -> Bool {
+  @at is none and @pressed_at.distance(in_window(event)) <= tap_wobble
 }
 
 fn pass_over(seat: Seat?) {

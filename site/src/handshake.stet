@@ -1,6 +1,8 @@
 // The button in the middle of the pit, which shows what the loop is worth and closes it.
 import ./game
+import ./gesture
 import ./goods { Season }
+import ./screen
 import ./words
 
 type Outlook = clean | leftovers | refused
@@ -12,7 +14,10 @@ pub view Handshake() {
     class="plain handshake"
     data-outlook={outlook().name}
     aria-label="Shake on it"
-    on.click={game.shake()}
+    style.--clearing-width={screen.shape.clearing_width / screen.shape.width}
+    style.--clearing-height={screen.shape.clearing_height / screen.shape.height}
+    on.pointerdown={gesture.press_handshake()}
+    on.click={if not gesture.began_in_pit(event) { game.shake() }}
   >
     <strong>{@face.0}</strong>
     <span>{@face.1}</span>

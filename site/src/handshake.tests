@@ -36,7 +36,7 @@ test "on a small phone, a tap on the edge of Cora's glove ropes her in with Ida"
   tab.resize(width, height)
   for at in [Stage.tall.seat(8), coras_glove] { tap_at(tab, at, pointer) }
   expect text(tab, "#purse, #barrow") == "20 | empty" and roped(tab) == [2, 8]
-  tap_at(tab, Point { x: 0.0, y: 0.0 }, pointer)
+  if pointer == :finger { tab.tap("Shake on it") } else { tab.click("Shake on it") }
   expect text(tab, "#purse, #barrow") == "27 | empty"
 }
 

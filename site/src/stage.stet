@@ -14,9 +14,10 @@ pub fn Point.distance(self, other: Point) -> F64 { (@x - other.x).hypot(@y - oth
 pub fn Point.svg(self) -> Text { "{@x.to_fixed(0)} {@y.to_fixed(0)}" }
 
 // The pit is wide on a desk, and tall on a phone. Each has just room for the outermost lassos.
-pub table Stage | width: F64 | height: F64 {
-  wide          | 1160.0     | 856.0
-  tall          | 740.0      | 1096.0
+// The clearing is a box in the middle that no trader or lasso comes into.
+pub table Stage | width: F64 | height: F64 | clearing_width: F64 | clearing_height: F64 {
+  wide          | 1160.0     | 856.0       | 340.0               | 340.0
+  tall          | 740.0      | 1096.0      | 230.0               | 380.0
 }
 
 pub fn Stage.view_box(self) -> Text { "{-@width / 2.0} {-@height / 2.0} {@width} {@height}" }
