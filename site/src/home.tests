@@ -1,7 +1,7 @@
 import test_tabs { css, wait }
 import ./helpers {
   buy_a_lot, colored, go_home, label, pause_at, pick, roped, shake_with, start, text, trade_a_pair,
-  trade_through_monday, wait_for_evening, wait_for_seller, wait_for_trader,
+  trade_through_monday, wait_for_evening, wait_for_seller, wait_for_trader, wait_until,
 }
 import ./market { fresh_start }
 
@@ -166,4 +166,19 @@ test "the bell sends the newsboy home too" {
   expect tab.count(css(".newsboy")) == 1
   tab.click("Go home early")
   expect tab.count(css(".newsboy")) == 0 and text(tab, ".bell") == "Hands down!"
+}
+
+test "going home in the middle of Friday's first round lets the later news break, and trades nothing" {
+  tab = start("Friday")
+  wait_until(tab, 95)
+  pick(tab, [wait_for_trader(tab, "sells")])
+  tab.click("Pause")
+  first = text(tab, ".headline")
+  expect tab.count(css(".heard")) == 3 and roped(tab).size == 1
+  tab.click("Go home early")
+  expect text(tab, "#clock, .bell") == "0:00 | Hands down!" and text(tab, ".headline") != first
+  wait(2s)
+  expect text(tab, "h1, #early") == "Not a turnip in sight | You went home early, at 1:35."
+  expect text(tab, ".account dt, .account dd")
+    == "Purse after 0 deals | 20 | What you came with | −20 | Profit | 0"
 }

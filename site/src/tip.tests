@@ -1,7 +1,8 @@
 import test_tabs { css, wait }
 import ./goods { Goods }
 import ./helpers {
-  continue_week, label, shake_with, start_week, text, wait_for_evening, wait_until, week_after,
+  continue_week, go_home, label, pause_at, shake_with, start_week, text, wait_for_evening,
+  wait_until, week_after,
 }
 
 with test_tabs
@@ -71,4 +72,22 @@ test "a single day has no tip, even while a week is under way" {
   expect tab.count(css(".tip")) == 0
   wait_for_evening(tab)
   expect tab.count(css(".tip")) == 0
+}
+
+test "the tip has come true by the bell, even if the broker goes home before it's due" {
+  tab = start_week()
+  shake_with(tab, [8, 2])
+  tab.click("Pause")
+  go_home(tab)
+  told = text(tab, ".foretold")
+  tab.click("On to Tuesday")
+  shake_with(tab, [8, 0, 3])
+  pause_at(tab, 80)
+  expect text(tab, ".headline, .tip b") == "All quiet in the fields | Your tip for today"
+  tab.click("Go home early")
+  expect text(tab, "#clock, .headline, .tip b, .bell")
+    == "0:00 | {told} | Your tip for tomorrow | Hands down!"
+  wait(2s)
+  expect text(tab, "#early, .account dt, .account dd")
+    == "You went home early, at 1:20. | Purse after 1 deal | 39 | What you came with | −27 | Profit | +12"
 }
