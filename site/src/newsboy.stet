@@ -34,6 +34,7 @@ pub fn Round.place(self, now: Int) -> F64 {
 }
 
 pub fn first_due(today: Day) -> Int { today.ticks() / (today.bulletins + 1) }
+pub spec fn last_due(today: Day) -> Int { today.bulletins * first_due(today) }
 
 // The day's bulletins are evenly spaced.
 pub fn is_due(today: Day, now: Int) -> Bool {

@@ -54,6 +54,17 @@ pub type Session {
       and newsboy.is_due(@today, round.began_at)
       and every seat: Seat { round.began_at < round.reaches(seat) < @today.ticks() }
   }
+  // No bulletin is skipped: only a tick moves the clock, and none is ever overdue.
+  claim every method except [tick] { @now == old @now and @round == old @round }
+  claim if @round is some(round) {
+    round.began_at == newsboy.last_due(@today) or @now < round.began_at + newsboy.first_due(@today)
+  }
+  // However the day ends, its last bulletin has broken, and he has taken it to everyone.
+  claim if @is_over() {
+    @round is some(round)
+      and round.began_at == newsboy.last_due(@today)
+      and every seat: Seat { round.reaches(seat) <= @now }
+  }
   // A tip always comes true, at the usual time of the first bulletin, and there's no news till
   // then.
   claim every method { @foretold == old @foretold }
