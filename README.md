@@ -29,7 +29,9 @@ It's written in Stet, whose pages are experimental. It has been tried only in Ch
   on under "How to play".
 - **Go home early,** from the pause, to keep the day without waiting for the clock. The pause says
   what its profit would be, after carting. The bell rings at once, and a loop that's still drawn is
-  dropped. The day then counts like any other, alone or in a week, and leaving costs nothing extra.
+  dropped. The time that you skip passes in an instant, in silence: nobody trades, but its news
+  breaks and reaches every trader, and the paper ends on the day's last bulletin.
+  The day then counts like any other, alone or in a week, and leaving costs nothing extra.
   The evening says what the clock showed, and nothing else records it. You can't go while a lesson
   is waiting for its deal. "Give up the day" loses the day instead.
 
@@ -49,7 +51,7 @@ empty barrow. Single days never change a week, and a week's days never change th
   carting, paid or not. Paying an old debt doesn't count again. Its stars follow the usual rules.
 - **The tip.** From Monday to Thursday, at 0:20, you're told tomorrow's first headline. It's drawn
   at random, about a season that's traded today, and it always comes true at the usual time of the
-  first bulletin, whatever prices have done, unless you've gone home by then. Traders learn it only
+  first bulletin, whatever prices have done, and however early you go home. Traders learn it only
   when the newsboy reaches them. The evening shows the tip even if you left before 0:20.
 - **Friday's account** lists the five days. Profits of 310, 620 and 930 earn the week's three stars.
   Any turnip in the barrow at Friday's bell limits the week to one star, but earlier deliveries
@@ -62,8 +64,8 @@ empty barrow. Single days never change a week, and a week's days never change th
 ## The rules that it keeps
 
 These rules are proved, within the limits that are listed after them. The claims are mostly in
-site/src/market.stet and session.stet. Those about the player's input are in app.stet and
-gesture.stet, and those about a week are in night.stet, week.stet and diary.stet.
+site/src/market.stet, session.stet and leaving.stet. Those about the player's input are in app.stet
+and gesture.stet, and those about a week are in night.stet, week.stet and diary.stet.
 
 - **A deal completes for everyone in it, or for nobody.** The loop that's closed is the one that was
   drawn. It goes through if there's time on the clock, it has someone in it, every trader in it is
@@ -90,9 +92,9 @@ gesture.stet, and those about a week are in night.stet, week.stet and diary.stet
   an opinion only when the newsboy reaches that trader, and only for the season in his story. A deal
   changes only the opinions of those in it and next to them, by a coin at most, toward a price that
   they saw for that season.
-- **The newsboy reaches everyone,** unless you go home first. Once he has set out, no deal or later
-  bulletin ends his round, each trader takes in the news as he gets to them, and he has time to
-  finish before the clock runs out.
+- **The newsboy reaches everyone.** Every bulletin breaks when it's due. Once he has set out, nothing
+  ends his round, and each trader takes in the news as he gets to them. No day ends, even one that
+  you leave early, until he has taken its last bulletin to all ten.
 - **Hands stay up until their time runs out,** unless the trader deals, backs out of a swap, or the
   bell rings.
 - **Hands that come down stay down for a full second of the day's clock,** however they came down.
@@ -101,7 +103,7 @@ gesture.stet, and those about a week are in night.stet, week.stet and diary.stet
 - **Going home makes no deal.** During a day, only a deal changes your purse or barrow. Ending the
   day early leaves them, its deals and its profit exactly as they were, whatever loop is drawn. It
   notes the time that the clock showed, takes the clock to 0:00 and brings every hand down, and no
-  loop closes after it.
+  loop closes after it. It makes no sound but the bell.
 - **Each number from 1 to 9 has fingers that add up to it.**
 - **Nothing goes astray overnight.** Each delivered turnip is eaten or is in the next morning's
   barrow, and supper is one of each season that was delivered. The carter is paid as much as the
@@ -111,7 +113,7 @@ gesture.stet, and those about a week are in night.stet, week.stet and diary.stet
 - **A week's day counts once.** It counts if the saved week is still as it was that morning, and
   not otherwise.
 - **The tip comes true, and is yours alone.** Today's tip is the story that's due tomorrow, and the
-  newsboy sets out with it at the time of the first bulletin, if the day gets that far. The traders
+  newsboy sets out with it at the time of the first bulletin, even if you go home. The traders
   open just as they would have without it, and it moves no price until he reaches them. That it
   doesn't sway what they ask to trade in the meantime is only tested.
 - **Single days and weeks are saved apart.** A day that's marked as part of a week is never saved as
@@ -190,8 +192,6 @@ and not by people playing.
   screen has no total on its ticket, and shows a good loop's sum on the handshake.
 - If a key or a button takes anyone out of the loop during a drag, the drag is over.
 - The clock stops for a pause, and for as long as the device is frozen.
-- Going home early ends the day where it stands. The newsboy leaves his round unfinished, and news
-  that wasn't yet due never breaks, even if it was yesterday's tip.
 - While a lesson is waiting for its deal, the pause gives no profit either.
 - A swapper names no price, and backs out on hearing that what they offer has become dearer.
 - At the bell each leftover turnip costs a coin to cart, and having any limits you to one star.

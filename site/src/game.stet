@@ -1,6 +1,7 @@
 // The state of play: which day is being traded, and how far it has got.
 import ./day { Day, ticks_a_second }
 import ./deal { Seat }
+import ./leaving
 import ./memory
 import ./reckoning
 import ./session { Session, moves_made }
@@ -65,8 +66,11 @@ pub fn go_home_early() {
   // Going home makes no deal. Only closing a loop moves a session's goods.
   claim never uses Session.close
 
+  // The time that's skipped is silent.
+  claim never uses sound.tone except [sound.bell]
+
   if @phase != :paused or @current.is_in_lesson() { return }
-  @current.end_early()
+  leaving.end_early(edit @current)
   ring_bell()
 }
 

@@ -105,7 +105,7 @@ view WeekRules() {
       <dd>
         "At 0:20, from Monday to Thursday, you’re told tomorrow’s first headline, about a season"
         " that’s traded today. If you leave sooner, you’re told that evening. It always comes true,"
-        " unless you’ve gone home before it’s due, and no trader knows until the newsboy gets there."
+        " and no trader knows until the newsboy gets there."
       </dd>
     </div>
     <div>

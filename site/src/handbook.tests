@@ -74,4 +74,6 @@ test "the rules say how to go home early, and what becomes of the tip" {
   for rule in ["“Go home early” in the pause", "counts like any other", "told that evening"] {
     expect text(tab, ".handbook").contains(rule)
   }
+
+  expect text(tab, ".handbook").contains("It always comes true, and no trader knows until")
 }

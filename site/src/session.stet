@@ -9,7 +9,6 @@ import ./market { Market, Refusal, fresh_start, has_same_goods }
 import ./newsboy { Round }
 import ./opinion { News }
 import ./promises { backs_out, has_settled, is_fair }
-import ./reckoning
 
 pub data Deal { links: Loop, closed_at: Int }
 
@@ -17,7 +16,7 @@ pub type Session {
   pub readonly today: Day,
   pub readonly pit: Market,
   pub readonly now: Int = 0,
-  // The seconds that the clock showed when the broker went home early, which ended the day.
+  // The seconds that the clock showed when the broker went home early.
   pub readonly left_at: Int? = none,
   // The latest bulletin, which stays here after the newsboy has gone.
   pub readonly round: Round? = none,
@@ -40,15 +39,15 @@ pub type Session {
   // Only the player changes the loop.
   claim every method except [rope_in, let_go, drop_rope, close] { identical(@links, old @links) }
   // Drawing it does nothing else.
-  claim every method except [tick, close, end_early] {
+  claim every method except [tick, close, note_leaving] {
     identical(self, Session { ..old self, links: @links })
   }
   // Nothing else says that the broker went home early.
-  claim every method except [end_early] { @left_at == old @left_at }
+  claim every method except [note_leaving] { @left_at == old @left_at }
   // The clock stops at the bell, and waits for a lesson only at the opening.
   claim 0 <= @now <= @today.ticks()
   claim if @is_in_lesson() { @now == 0 }
-  // The newsboy sets out when a bulletin is due, and has time to get round in a full day.
+  // The newsboy sets out when a bulletin is due, and has time to get round before the bell.
   claim if @round is some(round) {
     round.began_at <= @now
       and newsboy.is_due(@today, round.began_at)
@@ -72,7 +71,7 @@ pub type Session {
   claim if @foretold is some(news) and @now == newsboy.first_due(@today) {
     @round is some(round) and round.news == news and round.began_at == @now
   }
-  // Nothing ends his round while the day goes on, and nobody on it is passed over.
+  // Nothing ends his round early, and nobody on it is passed over.
   claim every method { carries_the_news(old self, self) }
   // Hands that come down stay down for a full second of the clock.
   claim every method {
@@ -128,21 +127,18 @@ pub fn Session.is_over(self) -> Bool {
   // The bell rings as the clock comes to 0:00, and no sooner.
   claim result == (@seconds_left() == 0)
 
-  @left_at is not none or @now >= @today.ticks()
+  @now >= @today.ticks()
 }
 
 pub fn Session.is_in_lesson(self) -> Bool {
   @deals.is_empty() and not lesson.steps(@today).is_empty()
 }
 
-pub fn Session.seconds_left(self) -> Int {
-  if @left_at is not none { return 0 }
-  (@today.ticks() - @now).ceil_div(ticks_a_second)
-}
+pub fn Session.seconds_left(self) -> Int { (@today.ticks() - @now).ceil_div(ticks_a_second) }
 
 // The round that the newsboy is on, if he's in the pit.
 pub fn Session.spreading(self) -> Round? {
-  if @round is some(round) and not round.is_over(@now) and not @is_over() { round } else { none }
+  if @round is some(round) and not round.is_over(@now) { round } else { none }
 }
 
 // The latest deal, for as long as the pit is still talking about it.
@@ -191,6 +187,11 @@ pub fn Session.tick(edit self) {
     }
   }
 
+  // The bell brings every hand down, even one that has only just gone up.
+  claim if not is_waiting and @is_over() {
+    every seat: Seat { @pit.traders[seat].call is none }
+  }
+
   if @is_over() or @is_in_lesson() { return }
   @now += 1
   if newsboy.is_due(@today, @now) {
@@ -209,24 +210,10 @@ pub fn Session.tick(edit self) {
   }
 }
 
-// Ends the day where it stands, so that the broker can go home.
-pub fn Session.end_early(edit self) {
-  require not @is_over() and not @is_in_lesson()
-
-  // The clock goes to 0:00, and every hand comes down.
-  claim @is_over() and @seconds_left() == 0 and @left_at == (old self).seconds_left()
-  claim every seat: Seat { @pit.signal(seat) is none }
-
-  // It makes no deal, whatever loop is drawn, and changes nobody's mind.
-  claim has_same_goods(old @pit, @pit) and market.has_same_minds(old @pit, @pit)
-  claim identical(self, Session { ..old self, pit: @pit, left_at: @left_at })
-
-  // So leaving costs nothing, and gains nothing.
-  claim reckoning.profit(@pit.opening, @pit.broker)
-    == reckoning.profit((old @pit).opening, (old @pit).broker)
+pub fn Session.note_leaving(edit self) {
+  claim identical(self, Session { ..old self, left_at: (old self).seconds_left() })
 
   @left_at = @seconds_left()
-  @pit.drop_tired_hands(Int.max_value())
 }
 
 // Returns false if the trader is resting, or is in the loop already.

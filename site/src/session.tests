@@ -1,4 +1,5 @@
 import ./goods { Goods }
+import ./leaving
 import ./opinion { Opinion }
 import ./signal { Lot }
 import ./trader { Call, Trader, Wish }
@@ -41,20 +42,37 @@ test "going home early ends the day at any tick, and a loop that's drawn trades 
   _ = close_any_deal(edit session)
   for seat in 0..deal.seat_count { _ = session.rope_in(seat) }
   before = copy session
-  session.end_early()
+  leaving.end_early(edit session)
   session.tick()
   expect session.close() == :too_late
   expect session.seconds_left() == 0 and session.left_at == before.seconds_left()
   expect session.pit.traders.all(trader => trader.signal() is none)
   expect session.pit.broker == before.pit.broker and session.deals == before.deals
-  expect session.round == before.round and session.spreading() is none
+  expect session.spreading() is none
+  expect session.round?.began_at == [375, 450, 750, 732, 1000][Int(today)]
+}
+
+test "after going home in Friday's first round, all ten have heard all five bulletins, the tip first" {
+  var session = Session(:friday, each(0..5), foretold: :navy)
+  var full_day = copy session, stories = List<News>()
+  while not full_day.is_over() {
+    full_day.tick()
+    if full_day.round is some(round) and round.began_at == full_day.now { stories.push(round.news) }
+  }
+
+  var opinions = session.pit.traders.map(trader => trader.opinion)
+  for news in stories { opinions = opinions.map(opinion => opinion.after_news(news)) }
+  for _ in 0..250 { session.tick() }
+  leaving.end_early(edit session)
+  expect stories.size == 5 and stories[0] == :navy and session.round?.news == stories[4]
+  expect session.pit.traders.map(trader => trader.opinion) == opinions
 }
 
 test "the time of leaving is the one that the clock showed, even on the first and last ticks" {
   (ticks, seconds) = each((0, 100), (9, 100), (10, 99), (999, 1))
   var session = Session(:wednesday, 1)
   for _ in 0..ticks { session.tick() }
-  session.end_early()
+  leaving.end_early(edit session)
   expect session.left_at == seconds
 }
 
