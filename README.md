@@ -27,6 +27,8 @@ It's written in Stet, whose pages are experimental. It has been tried only in Ch
 - **Play a single day, or a whole week.** Each day takes two minutes at most. Monday and Tuesday
   open with a lesson. From Wednesday the numbers aren't written on the gloves, unless you turn them
   on under "How to play".
+- **The bar counts down to your next star.** While you have one star and any turnips, it says "Empty
+  the barrow" instead.
 - **Go home early,** from the pause, to keep the day without waiting for the clock. The pause says
   what its profit would be, after carting. The bell rings at once, and a loop that's still drawn is
   dropped. The time that you skip passes in an instant, in silence: nobody trades, but its news
@@ -156,6 +158,8 @@ The rest is only tested:
   offer going home during a lesson, and that an early day is saved just like a full one.
 - That the ticket's total and verdict are in view, on nine sizes of screen, and that every lasso is
   whole, in both shapes of the pit.
+- That the bar's count is just what the next star takes, and that "Empty the barrow" takes no room
+  from its other figures.
 - That a tap on a trader never closes a loop, even if it wobbles or "Shake on it" ends up under it.
   That button is measured in 52 windows, on a single day and in a week.
 - That a pause doesn't count toward a rest, that nobody needs one at the opening, and that hands do

@@ -23,6 +23,11 @@ dd {
 .closing dd { color: #ff8a75; animation: pulse 0.5s infinite alternate; }
 dd :global(.stars) { color: var(--gold); }
 .laden dt { color: var(--laden); }
+
+/* These words are stacked over the stars, so that they make the bar neither wider nor taller. */
+.held { position: relative; height: 1lh; color: var(--laden); letter-spacing: 0; text-transform: none; }
+.held span { position: absolute; bottom: -0.1em; width: 5.5em; line-height: 1; white-space: normal; }
+
 .heap svg { display: inline; height: 1em; margin-right: 0.15em; vertical-align: -0.12em; }
 .season { font: 0.8rem var(--font-sans); }
 #debt { color: #ff8a75; font-size: 0.9rem; white-space: nowrap; }

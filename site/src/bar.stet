@@ -11,6 +11,7 @@ import ./words
 pub view Bar(children: view()) {
   live opening = game.current.pit.opening
   live broker = game.current.pit.broker
+  live is_held = reckoning.is_held_to_one_star(game.current.today, @opening, @broker)
   live seconds = game.current.seconds_left()
 
   <header class="bar">
@@ -21,7 +22,9 @@ pub view Bar(children: view()) {
       </div>
       <div><dt>"Purse"</dt><dd id="purse">"{@broker.coins}"</dd></div>
       <div>
-        <dt id="goal">{goal(game.current.today, @opening, @broker)}</dt>
+        <dt id="goal" class.held={@is_held}>
+          <span>{goal(game.current.today, @opening, @broker)}</span>
+        </dt>
         <dd><StarRow earned={reckoning.stars(game.current.today, @opening, @broker)}/></dd>
       </div>
       <div class.laden={not @broker.has_no_turnips()}>
@@ -50,6 +53,7 @@ view Heap(season: Season, count: Int) {
 }
 
 fn goal(today: Day, opening: Goods, broker: Goods) -> Text {
+  if reckoning.is_held_to_one_star(today, opening, broker) { return "Empty the barrow" }
   profit = reckoning.profit(opening, broker)
   target = reckoning.targets(today).first_where(it => it > profit) else return "Stars"
   "{target - profit} to go"

@@ -1,3 +1,5 @@
+import test_tabs { BoundingBox, css, wait }
+import ./helpers { is_inside, shake_with, start, text, trade_a_pair }
 import ./market { fresh_start }
 
 test "Monday's bar counts down to the next star, unless turnips stand in its way" {
@@ -32,5 +34,36 @@ test "whatever the bar asks for is just what stands between the broker and the n
     expect stars_with_more[count - 1] == earned and stars_with_more[count] == earned + 1
   } else {
     expect most == earned and wording == if earned == 3 { "Stars" } else { "Empty the barrow" }
+  }
+}
+
+test "the call to empty the barrow takes no room from the other figures, or from the pit"
+    with test_tabs {
+  set_time_limit(3m)
+  screens = [(320, 454), (390, 800), (568, 270), (961, 700), (1280, 800)]
+  tab = start("Monday")
+  tab.set_reduced_motion(true)
+  shake_with(tab, [8])
+  var bars = List<BoundingBox>()
+  for (width, height) in screens {
+    tab.resize(width, height)
+    bars.push(tab.bounding_box(css(".bar")))
+  }
+
+  while text(tab, ".bar .stars") == "☆☆☆" {
+    expect text(tab, "#goal").ends_with("to go")
+    _ = trade_a_pair(tab)
+    wait(1s)
+  }
+
+  expect text(tab, "#goal, .bar .stars, #barrow") == "Empty the barrow | ★☆☆ | 3 spring"
+  for at, (width, height) in screens {
+    tab.resize(width, height)
+    (bar, call) = (tab.bounding_box(css(".bar")), tab.bounding_box(css("#goal span")))
+    expect bar == bars[at] and is_inside(call, bar)
+    expect tab.bounding_box(css("#goal")).width == tab.bounding_box(css(".bar .stars")).width
+    for other in tab.bounding_boxes(css(".bar dl > :not(:has(#goal)), .bar button")) {
+      expect not call.overlaps(other)
+    }
   }
 }

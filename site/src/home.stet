@@ -79,11 +79,11 @@ table story(turnips: Int) -> Str {
 }
 
 fn advice(today: Day, opening: Goods, broker: Goods) -> Text {
-  earned = reckoning.stars(today, opening, broker)
-  if earned == 1 and not broker.has_no_turnips() {
+  if reckoning.is_held_to_one_star(today, opening, broker) {
     return "It takes an empty barrow to earn more than one star."
   }
 
+  earned = reckoning.stars(today, opening, broker)
   target = reckoning.targets(today).get(earned)
     else return "They’ll speak of this day in the pit for years."
   "A profit of {target} earns {if earned == 0 { "a" } else { "the next" }} star."

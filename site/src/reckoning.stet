@@ -36,6 +36,11 @@ pub fn stars(today: Day, opening: Goods, broker: Goods) -> Stars {
   if broker.has_no_turnips() { reached } else { min(reached, 1) }
 }
 
+// No number of coins would earn another star until the barrow is empty.
+pub fn is_held_to_one_star(today: Day, opening: Goods, broker: Goods) -> Bool {
+  stars(today, opening, broker) == 1 and not broker.has_no_turnips()
+}
+
 // The turnips on the cart, one by one.
 pub fn delivery(broker: Goods) -> List<Season> {
   require broker.spring >= 0 and broker.autumn >= 0 and broker.winter >= 0
