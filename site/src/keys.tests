@@ -1,5 +1,5 @@
-import test_tabs { becomes_true, css, open_tab, wait }
-import ./helpers { label, roped, start, text }
+import test_tabs { BrowserTab, becomes_true, css, open_tab, wait }
+import ./helpers { label, pick, roped, start, text }
 
 with test_tabs
 
@@ -122,5 +122,41 @@ test "a P that's held down begins or ends a pause just once" {
     tab.key_repeat("p")
     tab.key_up("p")
     expect tab.is_visible("Paused") == is_paused
+  }
+}
+
+test "Enter shakes after a pause that the mouse began and ended" {
+  tab = start("Monday")
+  pick(tab, [8, 2])
+  for button in ["Pause", "Back to the pit"] { tab.click(button) }
+  tab.press("enter")
+  expect text(tab, "#purse") == "27" and not tab.is_visible("Paused")
+}
+
+test "Enter shakes after a click on the sound button, and doesn't switch the sound back" {
+  tab = start("Monday")
+  pick(tab, [8, 2])
+  tab.click("Turn the sound on")
+  tab.press("enter")
+  expect text(tab, "#purse") == "27" and tab.is_visible("Turn the sound off")
+}
+
+fn tab_to(tab: BrowserTab, target: Str) {
+  for _ in 0..20 {
+    tab.press("tab")
+    if tab.is_focused(target) { return }
+  }
+
+  panic("Tab never got there")
+}
+
+test "Enter pauses for someone who has reached Pause by Tab, and then goes on without shaking" {
+  tab = start("Monday")
+  pick(tab, [8, 2])
+  tab_to(tab, "Pause")
+  for is_paused in [true, false, true] {
+    tab.press("enter")
+    expect tab.is_visible("Paused") == is_paused
+    expect roped(tab) == [2, 8] and text(tab, "#purse") == "20"
   }
 }
