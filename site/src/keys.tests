@@ -160,3 +160,50 @@ test "Enter pauses for someone who has reached Pause by Tab, and then goes on wi
     expect roped(tab) == [2, 8] and text(tab, "#purse") == "20"
   }
 }
+
+type Press = click | click_after_tab | slide_off
+
+test "no button on the trading screen keeps Enter after the mouse has pressed it" {
+  set_time_limit(3m)
+  buttons = [".bar button:first-child", ".bar button:last-child", ".ticket button", ".handshake"]
+  button = css(buttons[each(0..4)])
+  tab = start("Monday")
+  pick(tab, [8, 2])
+  expect tab.count(css("button")) == buttons.size
+  match Press.all[each(0..Press.all.size)] {
+    :click => tab.click(button)
+    :click_after_tab => {
+      tab_to(tab, button)
+      tab.click(button)
+    }
+    :slide_off => {
+      tab.hover(button)
+      tab.pointer_down()
+      tab.point_at(css("#purse"), 2.0, 2.0)
+      tab.pointer_up()
+    }
+  }
+
+  if tab.is_visible("Paused") {
+    tab.press(each("enter", "escape", "p"))
+    expect text(tab, "#purse") == "20"
+  }
+
+  is_dropped = roped(tab).is_empty() and text(tab, "#purse") == "20"
+  sound = tab.stored(:local, "is_muted")
+  tab.press("enter")
+  expect text(tab, "#purse") == if is_dropped { "20" } else { "27" }
+  expect not tab.is_visible("Paused") and tab.stored(:local, "is_muted") == sound
+}
+
+test "the Enter that ends a pause never shakes, even if it's held, wherever the focus goes back to" {
+  set_time_limit(3m)
+  tab = start("Monday")
+  pick(tab, [8, 2])
+  tab_to(tab, each(css("#seat-8"), "Shake on it", "Drop the rope", "Pause"))
+  if each(true, false) { tab.press("p") } else { tab.click("Pause") }
+  tab.key_down("enter")
+  tab.key_repeat("enter")
+  tab.key_up("enter")
+  expect text(tab, "#purse") == "20" and roped(tab) == [2, 8] and not tab.is_visible("Paused")
+}
