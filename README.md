@@ -18,7 +18,8 @@ It's written in Stet, whose pages are experimental. It has been tried only in Ch
   on the right.
 - **Draw a loop.** Drag through traders and back to the first, or tap them and press "Shake on it".
   On a keyboard, a trader's initial ropes them in, Enter shakes, Escape drops the rope, and P
-  begins or ends a pause. The letters work with Shift too.
+  begins or ends a pause. The letters work with Shift too. Enter presses a button that you've
+  reached by Tab, but not one that you've clicked, and the Enter that ends a pause never shakes.
 - **A tap on a trader only ropes them in or lets them go.** "Shake on it" covers nobody, and is at
   least 44 pixels each way, in any window from 320x454 upright and 568x270 on its side.
 - **Let go to deal,** if the loop's turnips cancel out exactly, in every season. If it would put
@@ -195,6 +196,8 @@ and not by people playing.
 - The ticket's total and verdict stay in view, and its lines scroll if they don't fit. An upright
   screen has no total on its ticket, and shows a good loop's sum on the handshake.
 - If a key or a button takes anyone out of the loop during a drag, the drag is over.
+- If you reach Pause by Tab and press it with a key, it has the focus again after the pause, however
+  that ends.
 - The clock stops for a pause, and for as long as the device is frozen.
 - While a lesson is waiting for its deal, the pause gives no profit either.
 - A swapper names no price, and backs out on hearing that what they offer has become dearer.

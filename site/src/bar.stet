@@ -40,7 +40,9 @@ pub view Bar(children: view()) {
     if game.morning?.debt is some(debt) and debt > 0 {
       <p id="debt">"You owe " <b>{debt.with_noun("coin", "coins")}</b></p>
     }
-    <div class="buttons" on.keydown={keys.keep_enter(event)}>children()</div>
+    <div class="buttons" on.keydown={keys.keep_enter(event)} on.mousedown={keys.pass_focus(event)}>
+      children()
+    </div>
   </header>
 }
 

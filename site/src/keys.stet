@@ -61,3 +61,10 @@ fn carry_out(chosen: Action) {
 pub fn keep_enter(event: KeyEvent) {
   if event.key == "Enter" { event.stop_propagation() }
 }
+
+// For the same element. A press of the mouse gives the focus to the pit and not to the button, so
+// that Enter still shakes.
+pub fn pass_focus(event: PointerEvent) {
+  event.prevent_default()
+  Window.focus("pit")
+}

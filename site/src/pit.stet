@@ -15,7 +15,7 @@ import ./screen
 import ./stage { reach }
 
 pub view Pit() {
-  <div class="pit" style.--shape={screen.shape.width / screen.shape.height}>
+  <div class="pit" id="pit" tabindex="-1" style.--shape={screen.shape.width / screen.shape.height}>
     <svg
       viewBox={screen.shape.view_box()}
       role="group"

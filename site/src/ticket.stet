@@ -7,7 +7,7 @@ import ./words
 
 pub view Ticket() {
   <section class="ticket" aria-label="Your ticket">
-    <header on.keydown={keys.keep_enter(event)}>
+    <header on.keydown={keys.keep_enter(event)} on.mousedown={keys.pass_focus(event)}>
       <h2>"Your ticket"</h2>
       if not game.links.is_empty() {
         <button class="link" on.click={game.drop_rope()}>"Drop the rope"</button>
