@@ -210,3 +210,22 @@ test "the pause's profit leaves out an old debt, and an early Friday ends the we
   tab.click("The week’s account")
   expect text(tab, ".total dd") == "−29" and not tab.has_text(css("main"), "early")
 }
+
+test "a pause stops promising the day once another tab has counted it" {
+  first = start_week()
+  second = open_quietly()
+  second.click("Continue the week")
+  shake_with(second, [8])
+  second.click("Pause")
+  expect text(second, "#keeps") == "Keeps the day, with a profit of −18 after carting."
+  shake_with(first, [8, 2])
+  first.click("Pause")
+  go_home(first)
+  expect not second.has_text(css("dialog"), "Keeps the day")
+  expect text(second, "#wont-count")
+    == "This day won’t count. Another tab has already counted it. Its profit is −18 after carting."
+  expect text(second, "dialog button") == "Give up the day | Go home early | Back to the pit"
+  go_home(second)
+  expect text(second, "#uncounted b, #tomorrow")
+    == "This day didn’t count. | Tuesday opens with 27 coins and an empty barrow."
+}
