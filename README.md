@@ -62,7 +62,8 @@ empty barrow. Single days never change a week, and a week's days never change th
 - **Coming back.** The browser keeps the week from its start, and a day counts the moment its bell
   rings. Reloading or giving up during a day goes back to that morning, with the same story due.
   Starting over asks first. If another tab has meanwhile counted that day or replaced the week, this
-  tab's day doesn't count, and its evening says so.
+  tab's day doesn't count. Its pause says so and why, even if that happens during the pause, and its
+  evening says so too.
 
 ## The rules that it keeps
 
@@ -161,6 +162,7 @@ The rest is only tested:
   whole, in both shapes of the pit.
 - That the bar's count is just what the next star takes, and that "Empty the barrow" takes no room
   from its other figures.
+- That the pause says a day won't count just when the evening then finds that it didn't.
 - That a tap on a trader never closes a loop, even if it wobbles or "Shake on it" ends up under it.
   That button is measured in 52 windows, on a single day and in a week.
 - That a pause doesn't count toward a rest, that nobody needs one at the opening, and that hands do
@@ -199,7 +201,9 @@ and not by people playing.
 - If you reach Pause by Tab and press it with a key, it has the focus again after the pause, however
   that ends.
 - The clock stops for a pause, and for as long as the device is frozen.
-- While a lesson is waiting for its deal, the pause gives no profit either.
+- While a lesson is waiting for its deal, the pause gives no profit either. It does say if the day
+  won't count.
+- A week's day doesn't count if the saved week has been erased meanwhile, and the pause says so.
 - A swapper names no price, and backs out on hearing that what they offer has become dearer.
 - At the bell each leftover turnip costs a coin to cart, and having any limits you to one star.
 - The browser keeps each day's best and the two settings. A reload ends the day that's being played.

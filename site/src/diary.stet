@@ -20,6 +20,17 @@ pub fn Diary.start_week(edit self, seed: Int) {
   @latest = Week((@latest?.number else 0) + 1, seed)
 }
 
+// Why a day won't count.
+pub type Obstacle = counted | replaced | erased
+
+// What's in the way of the day that opened with the week as `morning`, if anything is.
+pub fn Diary.obstacle(self, morning: Week) -> Obstacle? {
+  if @unfinished() == morning { return none }
+  saved = @latest else return :erased
+  is_further_on = saved.number == morning.number and saved.ledger.size > morning.ledger.size
+  if is_further_on { :counted } else { :replaced }
+}
+
 // Counts the day that opened with the week as `morning`. Returns false if that day has been counted
 // since, or the week has been replaced.
 pub fn Diary.count_day(edit self, morning: Week, bell: Stock, deals: Size) -> Bool {

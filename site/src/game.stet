@@ -55,7 +55,11 @@ pub fn leave() { @phase = :front }
 pub fn show_account() { @phase = :account }
 
 pub fn pause() {
-  if @phase == :trading { @phase = :paused }
+  if @phase != :trading { return }
+  @phase = :paused
+
+  // The pause says whether the day will count.
+  memory.catch_up()
 }
 
 pub fn resume() {
@@ -179,6 +183,6 @@ task go_home {
 task pause_when_hidden {
   loop {
     await Window.wait_for(["visibilitychange"])
-    if not Window.is_visible() { pause() }
+    if Window.is_visible() { memory.catch_up() } else { pause() }
   }
 }

@@ -2,7 +2,7 @@
 import json { Json }
 import storage
 import ./day { Day }
-import ./diary { Diary }
+import ./diary { Diary, Obstacle }
 import ./goods { Stock }
 import ./reckoning { Best, Stars }
 import ./week { Week }
@@ -30,10 +30,14 @@ pub live unfinished_week = @weeks.value.unfinished()
 pub live best_week = @weeks.value.best
 
 // A tab that was asleep may not have heard of another's saves.
+pub fn catch_up() { @weeks.read_again() }
+
 pub fn look_up_week() -> Week? {
-  @weeks.read_again()
+  catch_up()
   @unfinished_week
 }
+
+pub fn obstacle(morning: Week) -> Obstacle? { @weeks.value.obstacle(morning) }
 
 pub fn start_week(seed: Int) { @weeks.change(it => it.start_week(seed)) }
 

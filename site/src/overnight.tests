@@ -131,6 +131,9 @@ test "a week goes on in its tab if the browser has no room to keep it" {
   wait_for_evening(tab)
   tab.click("On to Tuesday")
   shake_with(tab, [8, 0, 3])
+  tab.click("Pause")
+  expect text(tab, "#keeps strong") == "+12"
+  tab.click("Back to the pit")
   wait_for_evening(tab)
   expect text(tab, "#tomorrow") == "Wednesday opens with 39 coins and an empty barrow."
 }

@@ -2,6 +2,7 @@
 import icons { Icon }
 import ./bar { Bar }
 import ./bulletin { Gazette }
+import ./diary { Obstacle }
 import ./game
 import ./guide { Coach, FingerCode }
 import ./handbook { Handbook }
@@ -49,6 +50,7 @@ pub view Trading() {
 // A key never leaves a dialog, so the page's own handler wouldn't hear P.
 view Pause() {
   live profit = reckoning.profit(game.current.pit.opening, game.current.pit.broker)
+  live obstacle = if game.morning is some(morning) { memory.obstacle(morning) } else { none }
 
   <Handbook title="Paused" on.close={game.resume()} on.keydown={keys.press(event)}>
     <div class="ways-out">
@@ -58,18 +60,47 @@ view Pause() {
       </div>
       if not game.current.is_in_lesson() {
         <div>
-          <button aria-describedby="keeps" on.click={game.go_home_early()}>"Go home early"</button>
-          <p id="keeps">
-            <b>"Keeps the day,"</b>
-            " with a profit of "
-            <strong>{words.signed(@profit)}</strong>
-            " after carting."
-          </p>
+          <button
+            aria-describedby={if @obstacle is none { "keeps" } else { "wont-count" }}
+            on.click={game.go_home_early()}
+          >
+            "Go home early"
+          </button>
+          if @obstacle is some(obstacle) {
+            <WontCount obstacle={obstacle} profit={@profit}/>
+          } else {
+            <p id="keeps">
+              <b>"Keeps the day,"</b>
+              " with a profit of "
+              <strong>{words.signed(@profit)}</strong>
+              " after carting."
+            </p>
+          }
         </div>
+      } else if @obstacle is some(obstacle) {
+        <WontCount obstacle={obstacle} profit={none}/>
       }
       <button class="primary" autofocus on.click={game.resume()}>"Back to the pit"</button>
     </div>
   </Handbook>
+}
+
+view WontCount(obstacle: Obstacle, profit: Int?) {
+  <p id="wont-count">
+    <b>"This day won’t count."</b>
+    " {reason(obstacle)}"
+    if profit is some(coins) {
+      " Its profit is "
+      <strong>{words.signed(coins)}</strong>
+      " after carting."
+    }
+  </p>
+}
+
+table reason(obstacle: Obstacle) -> Str {
+  :counted  => "Another tab has already counted it."
+  :replaced => "Another tab has replaced the week."
+  :erased   => "The saved week is gone."
 }
 
 view Bell() {

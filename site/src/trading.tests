@@ -2,8 +2,8 @@
 import test_tabs { BoundingBox, BrowserTab, css, wait }
 import ./goods { Goods }
 import ./helpers {
-  continue_week, drag_through, go_home, is_inside, rope_a_crowd, shake_with, start, text,
-  wait_for_evening, wait_until, week_after,
+  continue_week, drag_through, go_home, is_inside, rope_a_crowd, shake_with, start, start_week,
+  text, wait_for_evening, wait_until, week_after,
 }
 import ./week { Week }
 
@@ -86,6 +86,20 @@ test "the pause's three buttons and its profit are in view without scrolling" {
     expect is_inside(tab.bounding_box(css("dialog")), window(width, height))
     expect_apart(tab, parts, tab.bounding_box(css("dialog")))
     tab.click("Back to the pit")
+  }
+}
+
+test "so are the buttons and the reason, when the day won't count" {
+  set_time_limit(3m)
+  tab = start_week()
+  shake_with(tab, [8])
+  tab.click("Pause")
+  start_week().click("Start over")
+  for (width, height) in screens[..] + [(568, 270), (320, 454), (680, 900)] {
+    tab.resize(width, height)
+    parts = "dialog h2, dialog button, #loses, #wont-count"
+    expect tab.count(css(parts)) == 6 and not tab.overflows_horizontally(css("dialog"))
+    expect_apart(tab, parts, tab.bounding_box(css("dialog")))
   }
 }
 
