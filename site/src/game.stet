@@ -55,11 +55,7 @@ pub fn leave() { @phase = :front }
 pub fn show_account() { @phase = :account }
 
 pub fn pause() {
-  if @phase != :trading { return }
-  @phase = :paused
-
-  // The pause says whether the day will count.
-  memory.catch_up()
+  if @phase == :trading { @phase = :paused }
 }
 
 pub fn resume() {
@@ -183,6 +179,16 @@ task go_home {
 task pause_when_hidden {
   loop {
     await Window.wait_for(["visibilitychange"])
-    if Window.is_visible() { memory.catch_up() } else { pause() }
+    if not Window.is_visible() { pause() }
+  }
+}
+
+// The pause says whether the day will count, so it mustn't miss another tab's save.
+task catch_up_in_pause {
+  run while @phase == :paused
+
+  loop {
+    memory.catch_up()
+    await Window.wait_for(["visibilitychange"])
   }
 }
