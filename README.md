@@ -107,7 +107,7 @@ and gesture.stet, and those about a week are in night.stet, week.stet and diary.
 - **Going home makes no deal.** During a day, only a deal changes your purse or barrow. Ending the
   day early leaves them, its deals and its profit exactly as they were, whatever loop is drawn. It
   notes the time that the clock showed, takes the clock to 0:00 and brings every hand down, and no
-  loop closes after it. It makes no sound but the bell.
+  loop closes after it. It plays no sound but the bell's.
 - **Each number from 1 to 9 has fingers that add up to it.**
 - **Nothing goes astray overnight.** Each delivered turnip is eaten or is in the next morning's
   barrow, and supper is one of each season that was delivered. The carter is paid as much as the
@@ -136,9 +136,9 @@ Where those proofs stop:
 - **A day's rules wouldn't notice the page swapping that day for a new one.** The compiler checks
   that only the front page and the evening's screen can ask for a new day.
 - **Going home is proved only as far as ending the trading.** The compiler checks that only the pause
-  can do it, and that it never tries to close a loop. It's only tested that the bell then rings and
-  the day is saved, that nothing trades during a pause, and that the pause and the evening show the
-  same profit.
+  can do it, and that it never tries to close a loop. It's only tested that the bell then rings at
+  once and the day is saved, that the paper shows the last bulletin, that nothing trades during a
+  pause, and that the pause and the evening show the same profit.
 - **Saving and loading are only tested.** That includes handing the week the purse and barrow that
   the bell found, and opening the next day from the saved week. If two tabs' bells ring within a few
   milliseconds, both may show the day as counted, though only one is kept. A browser that's killed
