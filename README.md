@@ -218,6 +218,15 @@ and not by people playing.
   can't be read, or whose books don't balance, is left out, and so is the best week.
 - On an upright screen a week keeps room for the tip all day, so its pit may be a little smaller.
 
+## Known limits
+
+- The letter keys need a Latin layout.
+- A tap just after a fast flick may be lost, and touch has only been emulated.
+- A double tap on "Back to the pit" can reach the trader under it.
+- At 320 pixels wide, the sound button can cover the barrow's figures.
+- At 568x270, a week's lesson with a tip and a debt cuts off the ticket's verdict.
+- If the saved week is erased during a day, the evening still blames another tab.
+
 ## The code
 
 It's all in site/src, where a file's styles and tests are beside it.
