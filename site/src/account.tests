@@ -1,7 +1,7 @@
 import test_tabs { BrowserTab, css }
 import ./goods { Goods }
 import ./helpers {
-  continue_week, drag_through, shake_with, start_week, text, wait_for_evening, week_after,
+  continue_week, drag_through, go_home, shake_with, start_week, text, wait_for_evening, week_after,
 }
 
 with test_tabs
@@ -80,4 +80,29 @@ test "the advice says when Friday's turnips have cost stars" {
   rich = List.filled(4, Goods { coins: 999 })
   expect advice(week_after(rich + [Goods { coins: 999, spring: 1 }])).contains("empty barrow")
   expect advice(week_after(rich + [Goods { coins: 999 }])).contains("for years")
+}
+
+fn friday_after(thursday: Goods) -> BrowserTab {
+  continue_week(week_after(List.filled(3, Goods { coins: 20 }) + [thursday]))
+}
+
+test "one turnip on Friday holds a rich week to one star, and the account says why" {
+  tab = friday_after(Goods { coins: 1002, spring: 2 })
+  expect text(tab, "h1, #purse, #barrow, #debt") == "Friday | 1000 | 1 spring"
+  tab.click("Pause")
+  go_home(tab)
+  expect text(tab, ".total dd, .rating > *") == "−1 | ☆☆☆ | A profit of 90 earns a star."
+  tab.click("The week’s account")
+  expect text(tab, "dd") == "999 | −20 | +979"
+  expect text(tab, ".rating > *")
+    == "★☆☆ | It takes an empty barrow at Friday’s bell to earn more than one star."
+}
+
+test "with an empty barrow, that week earns all three" {
+  tab = friday_after(Goods { coins: 1000 })
+  tab.click("Pause")
+  go_home(tab)
+  tab.click("The week’s account")
+  expect text(tab, "dd") == "1000 | −20 | +980"
+  expect text(tab, ".rating > *") == "★★★ | They’ll speak of this week in the pit for years."
 }

@@ -1,5 +1,5 @@
 import test_tabs { BoundingBox, css, wait }
-import ./helpers { is_inside, shake_with, start, text, trade_a_pair }
+import ./helpers { is_inside, shake_with, start, text, trade_a_pair, wait_until }
 import ./market { fresh_start }
 
 test "Monday's bar counts down to the next star, unless turnips stand in its way" {
@@ -66,4 +66,14 @@ test "the call to empty the barrow takes no room from the other figures, or from
       expect not call.overlaps(other)
     }
   }
+}
+
+test "the clock takes its warning color at 0:15" with test_tabs {
+  tab = start("Monday")
+  shake_with(tab, [8, 2])
+  wait_until(tab, 16)
+  wait(900ms)
+  expect text(tab, "#clock") == "0:16" and tab.count(css(".closing")) == 0
+  wait(100ms)
+  expect text(tab, ".closing #clock") == "0:15"
 }

@@ -308,3 +308,30 @@ test "a drag that's cut off, or taken over by a second finger, closes nothing" {
 
   expect roped(tab) == [2, 8] and text(tab, "#purse") == "20"
 }
+
+test "a press lets a roped trader go if it ends near them, and not if it's dragged away" {
+  set_time_limit(3m)
+  tab = start("Monday")
+  tab.resize(1280, 800)
+  pick(tab, [8])
+  (pit, ida) = (tab.bounding_box(css(".pit")), tab.bounding_box(css("#seat-8 .reach")))
+  (x, y) = (ida.x + ida.width / 2.0 - pit.x, ida.y + ida.height / 2.0 - pit.y)
+  (end_x, end_y, stays) =
+    each((x + 10.0, y, false), (x + 40.0, y, false), (pit.width / 2.0, pit.height / 2.0, true))
+  tab.point_at(css(".pit"), x, y)
+  tab.pointer_down()
+  tab.point_at(css(".pit"), end_x, end_y)
+  tab.pointer_up()
+  expect roped(tab).has(8) == stays and text(tab, "#purse") == "20"
+}
+
+test "a loop outlasts turning the phone" {
+  set_time_limit(3m)
+  tab = start("Monday")
+  tab.resize(390, 800)
+  for seat in [8, 2] { tab.tap(css("#seat-{seat}")) }
+  tab.resize(844, 390)
+  expect roped(tab) == [2, 8]
+  tab.tap("Shake on it")
+  expect text(tab, "#purse") == "27"
+}

@@ -1,7 +1,8 @@
 import test_tabs { css, wait }
 import ./helpers {
-  buy_a_lot, colored, go_home, label, pause_at, pick, roped, shake_with, start, text, trade_a_pair,
-  trade_through_monday, wait_for_evening, wait_for_seller, wait_for_trader, wait_until,
+  buy_a_lot, colored, continue_week, go_home, label, pause_at, pick, roped, shake_with, start, text,
+  trade_a_pair, trade_through_monday, wait_for_evening, wait_for_seller, wait_for_trader,
+  wait_until, week_after,
 }
 import ./market { fresh_start }
 
@@ -181,4 +182,26 @@ test "going home in the middle of Friday's first round lets the later news break
   expect text(tab, "h1, #early") == "Not a turnip in sight | You went home early, at 1:35."
   expect text(tab, ".account dt, .account dd")
     == "Purse after 0 deals | 20 | What you came with | −20 | Profit | 0"
+}
+
+test "the evening's story goes by the size of the delivery" {
+  set_time_limit(120s)
+  (turnips, beginning) = each(
+    (1, "The carter sets it down"),
+    (2, "It’s soup tonight"),
+    (5, "It’s soup tonight"),
+    (6, "Boiled, mashed, roasted"),
+    (14, "Boiled, mashed, roasted"),
+    (15, "The neighbors have come out"),
+    (34, "The neighbors have come out"),
+    (35, "Your house is believed"),
+  )
+
+  // Tuesday's night takes a coin for each turnip, and then one turnip for supper.
+  tuesday = Goods { coins: 50 + turnips + 1, spring: turnips + 1 }
+  tab = continue_week(week_after([Goods { coins: 20 }, tuesday]))
+  expect text(tab, "h1, #purse, #barrow") == "Wednesday | 50 | {turnips} spring"
+  tab.click("Pause")
+  go_home(tab)
+  expect text(tab, ".story").starts_with(beginning)
 }

@@ -61,3 +61,15 @@ test "the sound stays off once it's turned off" {
   tab.click("Turn the sound on")
   expect tab.is_visible("Turn the sound off")
 }
+
+fn records_with_a_star(days: [Day]) -> Text {
+  json.encode(Records { bests: Map.of(days, it => (it.name, Best { profit: 90, stars: 1 })) })
+}
+
+test "the front page suggests the first day without a star, or none if each has one" {
+  tab = open_tab("/")
+  tab.store(:local, "records", records_with_a_star([:monday, :tuesday, :thursday, :friday]))
+  expect text(tab, ".suggested strong") == "Wednesday"
+  tab.store(:local, "records", records_with_a_star(Day.all))
+  expect tab.count(css(".best")) == 5 and tab.count(css(".suggested")) == 0
+}

@@ -1,7 +1,8 @@
 import test_tabs { BoundingBox, BrowserTab, css, wait }
+import ./goods { Goods }
 import ./helpers {
-  drag_through, is_inside, label, pick, rope_a_crowd, roped, start, text, wait_for_seller,
-  wait_for_trader,
+  continue_week, drag_through, is_inside, label, pick, rope_a_crowd, roped, start, text,
+  wait_for_seller, wait_for_trader, week_after,
 }
 
 with test_tabs
@@ -194,4 +195,13 @@ test "lines that don't fit can be scrolled to, and Enter still shakes afterward"
   // A list that scrolls can take the focus.
   tab.press_in(css(".ticket ul"), "enter")
   expect text(tab, "#verdict").lower_ascii().contains("deal")
+}
+
+test "a loop that's one coin short says so in the singular, and stays drawn" {
+  tab = continue_week(week_after([Goods { coins: 11 }]))
+  expect text(tab, "h1, #purse, #barrow") == "Tuesday | 11 | empty"
+  pick(tab, [8])
+  expect text(tab, ".handshake > *") == "1 | coin short"
+  tab.press("enter")
+  expect text(tab, "#verdict") == "No deal. You’re 1 coin short." and roped(tab) == [8]
 }
