@@ -1,13 +1,9 @@
-import test_tabs { BrowserTab, css, wait }
-import ./helpers { colored, label, pick, start, text }
+import test_tabs { css, wait }
+import ./helpers { colored, label, pick, seats_with, start, text }
 import ./opinion { News }
 import ./stage { Stage }
 
 with test_tabs
-
-fn seats_with(tab: BrowserTab, mark: Str) -> List<Int> {
-  List.filled_by(10, seat => Int(seat)).filter(seat => tab.count(css("#seat-{seat} {mark}")) == 1)
-}
 
 // The arrow is drawn pointing up, and is turned over to point down.
 fn arrow(direction: Str) -> Text {

@@ -1,7 +1,7 @@
 import test_tabs { BrowserTab, css, wait }
 import ./helpers {
   drag_through, label, pick, point_at_trader, rope_a_changing_price, roped, start, text,
-  wait_for_seller, wait_for_trader,
+  wait_for_buyer, wait_for_order,
 }
 import ./stage { Stage }
 
@@ -236,7 +236,7 @@ type Closing = drag | button | enter
 
 // The seller could trade without the other, so a loop that lost its broken link would go through.
 fn expect_no_deal(tab: BrowserTab, broken: Int, how: Closing, why: Str) {
-  (seller, _) = wait_for_seller(tab, (seat, cost) => seat != broken and cost <= 20)
+  seller = wait_for_order(tab, it => it.is_selling and it.seat != broken and it.cost <= 20).seat
   offer = label(tab, seller)
   if how == :drag { drag_through(tab, [broken, seller, broken]) } else { pick(tab, [seller]) }
   expect roped(tab) == [broken, seller].sorted()
@@ -266,7 +266,7 @@ test "nobody trades once a price has changed, however the loop is closed" {
 test "nobody trades if a drag closes a loop in which hands have dropped" {
   set_time_limit(3m)
   tab = start("Friday")
-  buyer = wait_for_trader(tab, "buys")
+  buyer = wait_for_buyer(tab)
   pick(tab, [buyer])
   while not label(tab, buyer).contains("resting") { wait(500ms) }
   expect_no_deal(tab, buyer, :drag, "hands have dropped")

@@ -1,5 +1,5 @@
 import test_tabs { css, open_tab, wait }
-import ./helpers { pick, roped, start, text, wait_for_trader }
+import ./helpers { pick, roped, start, text, wait_for_seller }
 import ./week { star_targets }
 
 with test_tabs
@@ -47,7 +47,7 @@ test "the numbers can be kept on the gloves for good" {
   tab.click("Got it")
   tab.reload()
   tab.click("Trade on Friday")
-  seller = wait_for_trader(tab, "sells")
+  seller = wait_for_seller(tab)
   expect tab.count(css("#seat-{seller} .hand text")) == 2
 }
 

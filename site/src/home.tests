@@ -1,8 +1,8 @@
 import test_tabs { css, wait }
 import ./helpers {
   buy_a_lot, colored, continue_week, go_home, label, pause_at, pick, roped, shake_with, start, text,
-  trade_a_pair, trade_through_monday, wait_for_evening, wait_for_seller, wait_for_trader,
-  wait_until, week_after,
+  trade_a_pair, trade_through_monday, wait_for_evening, wait_for_order, wait_for_seller, wait_until,
+  week_after,
 }
 import ./market { fresh_start }
 
@@ -37,7 +37,7 @@ test "each unmatched turnip is delivered, and charged for" {
 test "a loop that's still open at the bell comes to nothing" {
   tab = start("Friday")
   wait(112s)
-  pick(tab, [wait_for_trader(tab, "sells")])
+  pick(tab, [wait_for_seller(tab)])
   while not tab.has_text(css("main"), "Hands down!") { wait(100ms) }
   tab.press("enter")
   wait(2s)
@@ -133,8 +133,7 @@ test "a loop that could have been closed is dropped on going home, and no key cl
   tab = start("Monday")
   shake_with(tab, [8, 2])
   wait(2s)
-  (seller, _) = wait_for_seller(tab, (_, cost) => cost <= 27)
-  pick(tab, [seller])
+  pick(tab, [wait_for_order(tab, it => it.is_selling and it.cost <= 27).seat])
   expect text(tab, "#verdict").starts_with("You’d be left with") and text(tab, "#clock") > "0:45"
   tab.click("Pause")
   expect text(tab, "#keeps strong") == "+7"
@@ -172,7 +171,7 @@ test "the bell sends the newsboy home too" {
 test "going home in the middle of Friday's first round lets the later news break, and trades nothing" {
   tab = start("Friday")
   wait_until(tab, 95)
-  pick(tab, [wait_for_trader(tab, "sells")])
+  pick(tab, [wait_for_seller(tab)])
   tab.click("Pause")
   first = text(tab, ".headline")
   expect tab.count(css(".heard")) == 3 and roped(tab).size == 1

@@ -1,11 +1,9 @@
+import ./helpers { autumn, spring }
 import ./opinion { Opinion }
 import ./signal { Lot }
 import ./trader { Wish }
 
 const usual = Opinion { spring: 6, autumn: 3, winter: 5 }
-
-fn spring(count: Int) -> Lot { Lot { count, season: :spring } }
-fn autumn(count: Int) -> Lot { Lot { count, season: :autumn } }
 
 // Everyone here bids 7 and asks 5 for spring turnips, and bids 4 and asks 2 for autumn ones.
 fn market_with(wishes: [(Int, Wish)]) -> Market {

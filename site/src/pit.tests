@@ -1,5 +1,5 @@
 import test_tabs { BoundingBox, BrowserTab, becomes_true, css, wait }
-import ./helpers { colored, is_inside, label, pick, rope_a_crowd, start, text }
+import ./helpers { colored, is_inside, label, pick, rope_a_crowd, start, text, window }
 
 with test_tabs
 
@@ -131,6 +131,5 @@ test "every trader's lasso is whole, in both shapes of the pit" {
   (width, height) = each((390, 800), (844, 390), (1280, 800))
   tab.resize(width, height)
   for seat in 0..10 { expect_whole_lasso(tab, seat) }
-  window = BoundingBox { x: 0.0, y: 0.0, width: F64(width), height: F64(height) }
-  expect is_inside(tab.bounding_box(css(".pit > svg")), window)
+  expect is_inside(tab.bounding_box(css(".pit > svg")), window(width, height))
 }

@@ -1,7 +1,7 @@
 import ./goods { Goods }
+import ./helpers { autumn, spring }
 import ./leaving
 import ./opinion { Opinion }
-import ./signal { Lot }
 import ./trader { Call, Trader, Wish }
 import ./words
 
@@ -241,9 +241,6 @@ test "over whole days, hands stay down for over a second, and some for no longer
 
   expect rests.size > 100 and rests.min() == 11
 }
-
-fn spring(count: Int) -> Lot { Lot { count, season: :spring } }
-fn autumn(count: Int) -> Lot { Lot { count, season: :autumn } }
 
 // Everyone here bids 7 and asks 5 for spring turnips, and bids 5 and asks 3 for autumn ones.
 fn session_with(wishes: [(Int, Wish)]) -> Session {

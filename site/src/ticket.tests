@@ -1,8 +1,8 @@
-import test_tabs { BoundingBox, BrowserTab, css, wait }
+import test_tabs { BrowserTab, css, wait }
 import ./goods { Goods }
 import ./helpers {
   continue_week, drag_through, is_inside, label, pick, rope_a_crowd, roped, start, text,
-  wait_for_seller, wait_for_trader, week_after,
+  wait_for_buyer, wait_for_order, wait_for_seller, week_after, window,
 }
 
 with test_tabs
@@ -65,13 +65,13 @@ test "a second tap lets a trader go, and a resting one can't be roped in" {
 
 test "when one pair of hands drops, the whole deal is off" {
   tab = start("Wednesday")
-  seller = wait_for_trader(tab, "sells")
+  seller = wait_for_seller(tab)
   pick(tab, [seller])
   while not label(tab, seller).contains("resting") { wait(100ms) }
   name = text(tab, "#seat-{seller} .name")
   expect text(tab, "#verdict") == "{name}’s hands have dropped."
 
-  buyer = wait_for_trader(tab, "buys")
+  buyer = wait_for_buyer(tab)
   pick(tab, [buyer])
   expect tab.count(css(".lasso.broken")) == 1 and tab.count(css("li.stale")) == 1
   expect text(tab, ".handshake[data-outlook=refused] span") == "Too late"
@@ -83,7 +83,7 @@ test "when one pair of hands drops, the whole deal is off" {
 
 test "a refusal gives way to the news that a trader in the loop has gone" {
   tab = start("Wednesday")
-  buyer = wait_for_trader(tab, "buys")
+  buyer = wait_for_buyer(tab)
   pick(tab, [buyer])
   tab.click("Shake on it")
   expect text(tab, "#verdict").starts_with("No deal. You’re")
@@ -117,17 +117,17 @@ test "a loop that the purse can't pay for says how many coins are missing" {
   pick(tab, [8])
   tab.click("Shake on it")
   expect text(tab, "#purse") == "8"
-  (seller, cost) = wait_for_seller(tab, (_, cost) => cost > 9)
-  pick(tab, [seller])
-  expect text(tab, ".handshake[data-outlook=refused] > *") == "{cost - 8} | coins short"
+  seller = wait_for_order(tab, it => it.is_selling and it.cost > 9)
+  pick(tab, [seller.seat])
+  expect text(tab, ".handshake[data-outlook=refused] > *") == "{seller.cost - 8} | coins short"
   tab.click("Shake on it")
-  expect text(tab, "#verdict") == "No deal. You’re {cost - 8} coins short."
-  expect text(tab, "#purse, #barrow") == "8 | 4 autumn" and roped(tab) == [seller]
+  expect text(tab, "#verdict") == "No deal. You’re {seller.cost - 8} coins short."
+  expect text(tab, "#purse, #barrow") == "8 | 4 autumn" and roped(tab) == [seller.seat]
 }
 
 fn expect_in_view(tab: BrowserTab, selector: Str, width: Int, height: Int) {
   box = tab.bounding_box(css(selector))
-  expect is_inside(box, BoundingBox { x: 0.0, y: 0.0, width: F64(width), height: F64(height) })
+  expect is_inside(box, window(width, height))
   expect is_inside(box, tab.bounding_box(css("aside")))
 }
 

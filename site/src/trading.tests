@@ -3,7 +3,7 @@ import test_tabs { BoundingBox, BrowserTab, css, wait }
 import ./goods { Goods }
 import ./helpers {
   continue_week, drag_through, go_home, is_inside, rope_a_crowd, shake_with, start, start_week,
-  text, wait_for_evening, wait_until, week_after,
+  text, wait_for_evening, wait_until, week_after, window,
 }
 import ./week { Week }
 
@@ -25,10 +25,6 @@ fn expect_apart(tab: BrowserTab, selector: Str, bounds: BoundingBox) {
     expect is_inside(box, bounds)
     for other in boxes[..at] { expect not box.overlaps(other) }
   }
-}
-
-fn window(width: Int, height: Int) -> BoundingBox {
-  BoundingBox { x: 0.0, y: 0.0, width: F64(width), height: F64(height) }
 }
 
 fn pit_on_each_screen(tab: BrowserTab) -> List<BoundingBox> {
