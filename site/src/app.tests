@@ -1,5 +1,5 @@
 import test_tabs { css, open_tab, wait }
-import ./helpers { start }
+import ./helpers { start, wait_for_evening }
 
 with test_tabs
 
@@ -25,6 +25,6 @@ test "every screen fits a small phone" {
   tab.click("Trade on Monday")
   for key in ["i", "enter"] { tab.press(key) }
   expect not tab.overflows_horizontally(css("html")) and not tab.overflows_horizontally(css(".bar"))
-  wait(77s)
+  wait_for_evening(tab)
   expect tab.is_visible("A delivery of 3 turnips") and not tab.overflows_horizontally(css("html"))
 }

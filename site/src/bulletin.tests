@@ -1,5 +1,5 @@
 import test_tabs { css, wait }
-import ./helpers { colored, label, pick, seats_with, start, text }
+import ./helpers { colored, label, seats_with, shake_with, start, text }
 import ./opinion { News }
 import ./stage { Stage }
 
@@ -75,8 +75,7 @@ test "those who have heard are marked with the story's season and direction, whi
 
 test "a deal sends its turnips flying, and is seen by the neighbors of those in it" {
   tab = start("Tuesday")
-  pick(tab, [8, 0, 3])
-  tab.click("Shake on it")
+  shake_with(tab, [8, 0, 3])
   expect seats_with(tab, ".saw") == [1, 2, 4, 7, 9]
   expect text(tab, ".gain") == "+12"
   expect tab.count(css(".outward {colored("autumn")}")) == 4

@@ -1,6 +1,6 @@
 import test_tabs { BrowserTab, css, wait }
 import ./helpers {
-  drag_through, label, pick, point_at_trader, rope_a_changing_price, roped, start, text,
+  drag_through, label, pick, point_at_trader, rope_a_changing_price, roped, shake_with, start, text,
   wait_for_buyer, wait_for_order,
 }
 import ./stage { Stage }
@@ -45,8 +45,7 @@ test "Enter makes the deal that letting go has left drawn" {
 
 test "letting go takes nothing out of the barrow" {
   tab = start("Tuesday")
-  pick(tab, [8])
-  tab.click("Shake on it")
+  shake_with(tab, [8])
   drag_through(tab, [0, 3, 0])
   tab.pointer_up()
   expect text(tab, "#purse, #barrow") == "8 | 4 autumn" and roped(tab) == [0, 3]
@@ -251,8 +250,7 @@ fn expect_no_deal(tab: BrowserTab, broken: Int, how: Closing, why: Str) {
   expect text(tab, "#purse, #barrow") == "20 | empty"
   expect roped(tab).is_empty() and label(tab, seller) == offer
 
-  pick(tab, [seller])
-  tab.click("Shake on it")
+  shake_with(tab, [seller])
   expect text(tab, "#verdict").starts_with("Deal!")
 }
 

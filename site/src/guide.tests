@@ -1,5 +1,5 @@
 import test_tabs { css, wait }
-import ./helpers { label, pick, start, text }
+import ./helpers { label, shake_with, start, text }
 
 with test_tabs
 
@@ -11,8 +11,7 @@ test "Monday's coaching matches the hands, and the clock waits for the first dea
   expect label(tab, 8) == "Ida sells 3 spring at 5" and label(tab, 2) == "Cora buys 3 spring at 7"
   expect text(tab, "#clock") == "1:15" and tab.count(css(".tracing")) == 1
 
-  pick(tab, [8, 2])
-  tab.click("Shake on it")
+  shake_with(tab, [8, 2])
   wait(5s)
   expect text(tab, "#clock") == "1:10" and tab.count(css(".tracing, .coach")) == 0
 }

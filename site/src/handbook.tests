@@ -1,13 +1,12 @@
 import test_tabs { css, open_tab, wait }
-import ./helpers { pick, roped, start, text, wait_for_seller }
+import ./helpers { pick, roped, shake_with, start, text, wait_for_seller }
 import ./week { star_targets }
 
 with test_tabs
 
 test "a pause stops the clock and the trading, and keeps the loop" {
   tab = start("Tuesday")
-  pick(tab, [8])
-  tab.click("Shake on it")
+  shake_with(tab, [8])
   pick(tab, [0, 3])
   wait(3s)
   tab.press("p")

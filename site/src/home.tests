@@ -23,9 +23,8 @@ test "a day of clean loops ends with no delivery, and the profit that its deals 
 
 test "each unmatched turnip is delivered, and charged for" {
   tab = start("Tuesday")
-  pick(tab, [8])
-  tab.click("Shake on it")
-  wait(92s)
+  shake_with(tab, [8])
+  wait_for_evening(tab)
   expect text(tab, "h1") == "A delivery of 4 turnips"
   expect tab.count(css(".pile .turnip")) == 4 and tab.count(css(".pile {colored("autumn")}")) == 4
   expect text(tab, ".account dt")
@@ -36,7 +35,7 @@ test "each unmatched turnip is delivered, and charged for" {
 
 test "a loop that's still open at the bell comes to nothing" {
   tab = start("Friday")
-  wait(112s)
+  wait_until(tab, 8)
   pick(tab, [wait_for_seller(tab)])
   while not tab.has_text(css("main"), "Hands down!") { wait(100ms) }
   tab.press("enter")
@@ -54,14 +53,13 @@ test "the advice says what stands between the broker and the next star" {
 
 test "the barrow and the pile keep the seasons apart" {
   tab = start("Tuesday")
-  pick(tab, [8, 0, 3])
-  tab.click("Shake on it")
+  shake_with(tab, [8, 0, 3])
   autumn = buy_a_lot(tab, "autumn")
   spring = buy_a_lot(tab, "spring")
   expect text(tab, "#barrow > *") == "{spring} spring | {autumn} autumn"
   expect tab.count(css("#barrow > :first-child {colored("spring")}")) == 1
   expect tab.count(css("#barrow > :last-child {colored("autumn")}")) == 1
-  wait(92s)
+  wait_for_evening(tab)
   expect tab.count(css(".pile {colored("spring")}")) == spring
   expect tab.count(css(".pile {colored("autumn")}")) == autumn
   expect text(tab, "h1") == "A delivery of {spring + autumn} turnips"
@@ -72,7 +70,7 @@ test "winter turnips reach the barrow and the house too" {
   tab = start("Thursday")
   winter = buy_a_lot(tab, "winter")
   expect text(tab, "#barrow") == "{winter} winter"
-  wait(112s)
+  wait_for_evening(tab)
   expect tab.count(css(".pile .turnip")) == winter
     and tab.count(css(".pile {colored("winter")}")) == winter
   expect text(tab, ".account dt").contains("Carting {winter} winter")

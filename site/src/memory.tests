@@ -1,5 +1,5 @@
-import test_tabs { css, open_tab, wait }
-import ./helpers { pick, start, text, trade_through_monday }
+import test_tabs { css, open_tab }
+import ./helpers { shake_with, start, text, trade_through_monday, wait_for_evening }
 
 with test_tabs
 
@@ -9,9 +9,8 @@ test "a day's best outlasts a reload and a worse try" {
   profit = trade_through_monday(tab)
   stars = text(tab, ".stars")
   tab.click("Try Monday again")
-  pick(tab, [8])
-  tab.click("Shake on it")
-  wait(77s)
+  shake_with(tab, [8])
+  wait_for_evening(tab)
   tab.reload()
   expect text(tab, "#record-monday > *") == "{stars} | Best +{profit}"
   expect text(tab, ".suggested strong") == "Tuesday" and tab.count(css(".best")) == 1
@@ -25,9 +24,8 @@ test "the most profit and the most stars are kept apart, and other days are left
     "records",
     `{"bests":{"monday":{"profit":-50,"stars":2},"friday":{"profit":90,"stars":0}}}`,
   )
-  pick(tab, [8, 2])
-  tab.click("Shake on it")
-  wait(77s)
+  shake_with(tab, [8, 2])
+  wait_for_evening(tab)
   tab.click("Choose a day")
   expect text(tab, "#record-monday > *") == "★★☆ | Best +7"
   expect text(tab, "#record-friday > *") == "☆☆☆ | Best +90"
@@ -37,9 +35,8 @@ test "the day still ends if the browser has no room for its record" {
   set_time_limit(120s)
   tab = start("Monday")
   tab.set_storage_full(true)
-  pick(tab, [8])
-  tab.click("Shake on it")
-  wait(77s)
+  shake_with(tab, [8])
+  wait_for_evening(tab)
   expect text(tab, "h1") == "A delivery of 3 turnips"
 }
 

@@ -1,5 +1,5 @@
 import test_tabs { BoundingBox, BrowserTab, becomes_true, css, wait }
-import ./helpers { colored, is_inside, label, pick, rope_a_crowd, start, text, window }
+import ./helpers { colored, is_inside, label, pick, rope_a_crowd, shake_with, start, text, window }
 
 with test_tabs
 
@@ -76,8 +76,7 @@ test "the clock counts down to the bell" {
 
 test "a trader's patience runs down, warns when it's low, and ends as their hands drop" {
   tab = start("Monday")
-  pick(tab, [8])
-  tab.click("Shake on it")
+  shake_with(tab, [8])
 
   // Cora has 22 seconds, and a full bar is 170 wide.
   wait(5500ms)

@@ -1,7 +1,7 @@
 import test_tabs { BrowserTab, css, wait }
 import ./goods { Goods }
 import ./helpers {
-  continue_week, drag_through, is_inside, label, pick, rope_a_crowd, roped, start, text,
+  continue_week, drag_through, is_inside, label, pick, rope_a_crowd, roped, shake_with, start, text,
   wait_for_buyer, wait_for_order, wait_for_seller, week_after, window,
 }
 
@@ -50,8 +50,7 @@ test "a loop that's short of turnips is refused, and can then be mended" {
   expect text(tab, "#verdict") == "No deal. You’re 3 spring short."
   expect text(tab, "#purse") == "20" and label(tab, 2) == "Cora buys 3 spring at 7"
 
-  pick(tab, [8])
-  tab.click("Shake on it")
+  shake_with(tab, [8])
   expect text(tab, "#purse") == "27"
 }
 
@@ -84,8 +83,7 @@ test "when one pair of hands drops, the whole deal is off" {
 test "a refusal gives way to the news that a trader in the loop has gone" {
   tab = start("Wednesday")
   buyer = wait_for_buyer(tab)
-  pick(tab, [buyer])
-  tab.click("Shake on it")
+  shake_with(tab, [buyer])
   expect text(tab, "#verdict").starts_with("No deal. You’re")
   while not label(tab, buyer).contains("resting") { wait(100ms) }
   expect text(tab, "#verdict").ends_with("hands have dropped.")
@@ -114,8 +112,7 @@ test "a trader who hears news while in the loop breaks it, until they're roped i
 
 test "a loop that the purse can't pay for says how many coins are missing" {
   tab = start("Tuesday")
-  pick(tab, [8])
-  tab.click("Shake on it")
+  shake_with(tab, [8])
   expect text(tab, "#purse") == "8"
   seller = wait_for_order(tab, it => it.is_selling and it.cost > 9)
   pick(tab, [seller.seat])
@@ -171,8 +168,7 @@ test "the long verdict on a drag is in view too, under a lesson's coaching or th
   if each(true, false) {
     drag_through(tab, [8, 0, 8])
   } else {
-    pick(tab, [8])
-    tab.click("Shake on it")
+    shake_with(tab, [8])
     drag_through(tab, [0, 3, 0])
   }
 
