@@ -68,7 +68,7 @@ empty barrow. Single days never change a week, and a week's days never change th
 ## The rules that it keeps
 
 These rules are proved, within the limits that are listed after them. The claims are mostly in
-site/src/market.stet, session.stet and leaving.stet. Those about the player's input are in app.stet
+site/src/market.stet, session.stet and early.stet. Those about the player's input are in app.stet
 and gesture.stet, and those about a week are in night.stet, week.stet and diary.stet.
 
 - **A deal completes for everyone in it, or for nobody.** The loop that's closed is the one that was

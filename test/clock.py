@@ -30,7 +30,7 @@ window.setTimeout = (run, ms = 0, ...rest) => onTime(run, ms + lateness(), ...re
 localStorage.is_muted = "true"
 
 addEventListener("load", async () => {
-  while (!find(".week")) await sleep(10)
+  while (!find(".days")) await sleep(10)
   %s
   const opened = performance.now()
   find("[aria-label='Trade on Friday']").click()

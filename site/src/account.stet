@@ -31,7 +31,7 @@ pub view Account(finished: Week) {
         <StarRow earned={finished.stars()}/>
         <p id="advice">{advice(finished)}</p>
       </div>
-      <button class="primary" on.click={game.leave()}>"Front page"</button>
+      <button class="primary" on.click={game.show_front_page()}>"Front page"</button>
     </section>
   </div>
 }

@@ -1,7 +1,8 @@
 import test_tabs { BrowserTab, css }
 import ./goods { Goods }
 import ./helpers {
-  continue_week, drag_through, go_home, shake_with, start_week, text, wait_for_evening, week_after,
+  continue_week, drag_through, go_home_early, shake_with, start_week, text, wait_for_evening,
+  week_after,
 }
 
 with test_tabs
@@ -90,7 +91,7 @@ test "one turnip on Friday holds a rich week to one star, and the account says w
   tab = friday_after(Goods { coins: 1002, spring: 2 })
   expect text(tab, "h1, #purse, #barrow, #debt") == "Friday | 1000 | 1 spring"
   tab.click("Pause")
-  go_home(tab)
+  go_home_early(tab)
   expect text(tab, ".total dd, .rating > *") == "−1 | ☆☆☆ | A profit of 90 earns a star."
   tab.click("The week’s account")
   expect text(tab, "dd") == "999 | −20 | +979"
@@ -101,7 +102,7 @@ test "one turnip on Friday holds a rich week to one star, and the account says w
 test "with an empty barrow, that week earns all three" {
   tab = friday_after(Goods { coins: 1000 })
   tab.click("Pause")
-  go_home(tab)
+  go_home_early(tab)
   tab.click("The week’s account")
   expect text(tab, "dd") == "1000 | −20 | +980"
   expect text(tab, ".rating > *") == "★★★ | They’ll speak of this week in the pit for years."

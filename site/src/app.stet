@@ -1,13 +1,13 @@
 // Fingers in the Pit: a game of matching traders in a turnip market.
 import widgets/dialog
 import ./account { Account }
+import ./early
 import ./front { Front }
 import ./game
 import ./gesture
 import ./handshake { Handshake }
 import ./home { Home }
 import ./keys
-import ./leaving
 import ./memory
 import ./offer
 import ./overnight
@@ -23,11 +23,11 @@ claim never uses Session.let_go except [game.toggle, gesture.release]
 claim never uses Session.drop_rope except [keys.carry_out, Ticket, game.ring_bell]
 claim never uses Session.close except [keys.carry_out, gesture.release, Handshake]
 claim never uses game.toggle except [keys.carry_out, pit.Place]
-claim never uses Session.tick except [game.keep_time, leaving.end_early]
+claim never uses Session.tick except [game.keep_time, early.end_day]
 
 // Only the pause can end a day early.
-claim never uses Session.note_leaving except [leaving.end_early]
-claim never uses leaving.end_early except [game.go_home_early]
+claim never uses Session.note_early_end except [early.end_day]
+claim never uses early.end_day except [game.go_home_early]
 claim never uses game.go_home_early except [trading.Pause]
 
 // Beginning a day replaces the session, so only the screens between days may do it.

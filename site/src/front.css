@@ -1,6 +1,6 @@
 .front {
   display: grid;
-  grid-template: "header picture" "offer picture" "or picture" "week picture" / minmax(20rem, 27rem) 1fr;
+  grid-template: "header picture" "offer picture" "or picture" "days picture" / minmax(20rem, 27rem) 1fr;
   gap: 0.9rem 2rem;
   max-width: 96rem;
   min-height: 100dvh;
@@ -17,7 +17,7 @@ h1 i { color: #e58bbf; font-weight: 400; font-size: 0.62em; }
 header .link { justify-self: start; color: var(--gold); font: inherit; }
 
 h2 { grid-area: or; margin-bottom: -0.4rem; font-weight: 400; }
-.week { grid-area: week; display: grid; gap: 0.45rem; margin: 0; padding: 0; list-style: none; }
+.days { grid-area: days; display: grid; gap: 0.45rem; margin: 0; padding: 0; list-style: none; }
 
 .day {
   display: grid;
@@ -43,7 +43,7 @@ h2 { grid-area: or; margin-bottom: -0.4rem; font-weight: 400; }
 .best { font-size: 0.8rem; white-space: nowrap; }
 
 @media (orientation: portrait) {
-  .front { grid-template: "header" "picture" "offer" "or" "week" / 1fr; max-width: 44rem; gap: 0.8rem; padding: 1.25rem; }
+  .front { grid-template: "header" "picture" "offer" "or" "days" / 1fr; max-width: 44rem; gap: 0.8rem; padding: 1.25rem; }
   .kicker { letter-spacing: 0.1em; }
   header { font-size: 1rem; }
 }

@@ -25,7 +25,7 @@ pub view Front() {
     <div class="picture"><Poster stage={:wide}/></div>
     <WeekOffer/>
     <h2 class="kicker">"Or trade a single day"</h2>
-    <ol class="week" aria-label="Single days">
+    <ol class="days" aria-label="Single days">
       for today in Day.all {
         <li><DayButton today={today}/></li>
       }

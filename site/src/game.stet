@@ -1,7 +1,7 @@
 // The state of play: which day is being traded, and how far it has got.
 import ./day { Day, ticks_a_second }
 import ./deal { Seat }
-import ./leaving
+import ./early
 import ./memory
 import ./reckoning
 import ./session { Session, moves_made }
@@ -36,7 +36,7 @@ pub fn start_week() {
 
 pub fn continue_week() {
   // Another tab may have just finished it.
-  saved = memory.look_up_week() else return leave()
+  saved = memory.look_up_week() else return show_front_page()
   open(saved.open_day(new_seed()), saved)
 }
 
@@ -50,7 +50,8 @@ fn open(take fresh: Session, take part_of: Week?) {
   @notice = ""
 }
 
-pub fn leave() { @phase = :front }
+// A day that hasn't come to its bell is given up, since only the bell saves one.
+pub fn show_front_page() { @phase = :front }
 
 pub fn show_account() { @phase = :account }
 
@@ -70,7 +71,7 @@ pub fn go_home_early() {
   claim never uses sound.tone except [sound.bell]
 
   if @phase != :paused or @current.is_in_lesson() { return }
-  leaving.end_early(edit @current)
+  early.end_day(edit @current)
   ring_bell()
 }
 
@@ -169,7 +170,7 @@ fn ring_bell() {
   sound.bell()
 }
 
-task go_home {
+task show_evening_after_bell {
   run while @phase == :bell
 
   await sleep(2s)

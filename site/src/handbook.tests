@@ -34,7 +34,7 @@ test "a day that's given up leaves no record, and nothing for the next one" {
   tab.click("Pause")
   tab.click("Give up the day")
   wait(5m)
-  expect tab.count(css(".week .best")) == 0
+  expect tab.count(css(".days .best")) == 0
   tab.click("Trade on Monday")
   expect roped(tab).is_empty() and text(tab, "#clock") == "1:15"
 }

@@ -213,7 +213,7 @@ pub fn pause_at(tab: BrowserTab, seconds_left: Int) {
 }
 
 // Goes from the pause, through the bell, to the evening.
-pub fn go_home(tab: BrowserTab) {
+pub fn go_home_early(tab: BrowserTab) {
   tab.click("Go home early")
   wait(2s)
 }

@@ -9,7 +9,7 @@
   padding: 1.5rem 2rem;
 }
 
-.account { display: grid; gap: 0.8rem; padding: 1.5rem; border-radius: 6px; background: var(--paper); color: var(--ink); }
+.sheet { display: grid; gap: 0.8rem; padding: 1.5rem; border-radius: 6px; background: var(--paper); color: var(--ink); }
 .kicker { color: var(--faded); font-size: 0.75rem; font-weight: 700; letter-spacing: 0.14em; text-transform: uppercase; }
 h1 { font-size: 1.9rem; line-height: 1.1; outline: none; }
 .story { font: italic 1.1rem/1.4 var(--font-heading); }
@@ -25,7 +25,7 @@ footer { display: flex; flex-wrap: wrap; align-items: center; gap: 0.6rem; }
 
 @media (orientation: portrait) {
   .home { grid-template-columns: minmax(0, 1fr); align-content: center; gap: 0.75rem; max-width: 44rem; padding: 0.75rem; }
-  .account { gap: 0.6rem; padding: 1.1rem; }
+  .sheet { gap: 0.6rem; padding: 1.1rem; }
 }
 
 /* A week's evening is taller than a phone on its side, and the delivery mustn't go below the fold. */

@@ -15,12 +15,12 @@ pub view Home() {
 
   <div class="home">
     <Cottage delivery={reckoning.delivery(@broker)}/>
-    <section class="account">
+    <section class="sheet">
       <p class="kicker">"{@today.title} evening"</p>
       // The focus isn't put on a button, which an Enter meant for one last deal would press.
       <h1 tabindex="-1" autofocus>{heading(@broker)}</h1>
       <p class="story">{story(@broker.all_turnips())}</p>
-      if game.current.left_at is some(seconds) {
+      if game.current.ended_early_at is some(seconds) {
         <p id="early">"You went home early, at {words.clock(seconds)}."</p>
       }
       <Sums opening={@opening} broker={@broker} deal_count={game.current.deals.size}/>
@@ -39,7 +39,7 @@ pub view Home() {
             </button>
           }
           <button on.click={game.begin(@today)}>"Try {@today.title} again"</button>
-          <button class="link" on.click={game.leave()}>"Choose a day"</button>
+          <button class="link" on.click={game.show_front_page()}>"Choose a day"</button>
         </footer>
       }
     </section>

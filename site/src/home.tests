@@ -1,8 +1,8 @@
 import test_tabs { css, wait }
 import ./helpers {
-  buy_a_lot, colored, continue_week, go_home, label, pause_at, pick, roped, shake_with, start, text,
-  trade_a_pair, trade_through_monday, wait_for_evening, wait_for_order, wait_for_seller, wait_until,
-  week_after,
+  buy_a_lot, colored, continue_week, go_home_early, label, pause_at, pick, roped, shake_with, start,
+  text, trade_a_pair, trade_through_monday, wait_for_evening, wait_for_order, wait_for_seller,
+  wait_until, week_after,
 }
 import ./market { fresh_start }
 
@@ -12,7 +12,7 @@ test "a day of clean loops ends with no delivery, and the profit that its deals 
   tab = start("Monday")
   profit = trade_through_monday(tab)
   expect text(tab, "h1") == "Not a turnip in sight" and tab.count(css(".pile .turnip")) == 0
-  expect text(tab, ".account dd") == "{20 + profit} | −20 | +{profit}"
+  expect text(tab, ".sheet dd") == "{20 + profit} | −20 | +{profit}"
   expect profit >= 40
   expect text(tab, ".stars")
     == ("★".repeat(min(profit / 40, 3)) + "☆".repeat(3 - min(profit / 40, 3)))
@@ -27,9 +27,9 @@ test "each unmatched turnip is delivered, and charged for" {
   wait_for_evening(tab)
   expect text(tab, "h1") == "A delivery of 4 turnips"
   expect tab.count(css(".pile .turnip")) == 4 and tab.count(css(".pile {colored("autumn")}")) == 4
-  expect text(tab, ".account dt")
+  expect text(tab, ".sheet dt")
     == "Purse after 1 deal | What you came with | Carting 4 autumn | Profit"
-  expect text(tab, ".account dd") == "8 | −20 | −4 | −16"
+  expect text(tab, ".sheet dd") == "8 | −20 | −4 | −16"
   expect text(tab, ".stars, #advice") == "☆☆☆ | A profit of 50 earns a star."
 }
 
@@ -41,7 +41,7 @@ test "a loop that's still open at the bell comes to nothing" {
   tab.press("enter")
   wait(2s)
   tab.press("enter")
-  expect text(tab, ".account dd") == "20 | −20 | 0"
+  expect text(tab, ".sheet dd") == "20 | −20 | 0"
   expect tab.texts(css("button")) == ["Try Friday again", "Choose a day"]
 }
 
@@ -73,7 +73,7 @@ test "winter turnips reach the barrow and the house too" {
   wait_for_evening(tab)
   expect tab.count(css(".pile .turnip")) == winter
     and tab.count(css(".pile {colored("winter")}")) == winter
-  expect text(tab, ".account dt").contains("Carting {winter} winter")
+  expect text(tab, ".sheet dt").contains("Carting {winter} winter")
 }
 
 test "the first star lights in the bar as the profit reaches 40" {
@@ -117,7 +117,7 @@ test "the pause's profit is after carting, and the next evening forgets the earl
   shake_with(tab, [8])
   pause_at(tab, 60)
   expect text(tab, "#purse, #barrow, #keeps strong") == "5 | 3 spring | −18"
-  go_home(tab)
+  go_home_early(tab)
   expect text(tab, "h1, #early, .total dd")
     == "A delivery of 3 turnips | You went home early, at 1:00. | −18"
 
@@ -139,7 +139,7 @@ test "a loop that could have been closed is dropped on going home, and no key cl
   for key in ["enter", "p", "escape"] { tab.press(key) }
   expect roped(tab).is_empty() and text(tab, "#purse, #barrow, .bell") == "27 | empty | Hands down!"
   wait(2s)
-  expect text(tab, "h1, .account dt, .account dd")
+  expect text(tab, "h1, .sheet dt, .sheet dd")
     == "Not a turnip in sight | Purse after 1 deal | 27 | What you came with | −20 | Profit | +7"
 }
 
@@ -152,7 +152,7 @@ test "a day that's left early earns its stars" {
   }
 
   tab.click("Pause")
-  go_home(tab)
+  go_home_early(tab)
   expect text(tab, ".total dd, .stars") == "+{profit} | ★☆☆"
   tab.click("Choose a day")
   expect text(tab, "#record-monday .stars, #record-monday .best") == "★☆☆ | Best +{profit}"
@@ -177,7 +177,7 @@ test "going home in the middle of Friday's first round lets the later news break
   expect text(tab, "#clock, .bell") == "0:00 | Hands down!" and text(tab, ".headline") != first
   wait(2s)
   expect text(tab, "h1, #early") == "Not a turnip in sight | You went home early, at 1:35."
-  expect text(tab, ".account dt, .account dd")
+  expect text(tab, ".sheet dt, .sheet dd")
     == "Purse after 0 deals | 20 | What you came with | −20 | Profit | 0"
 }
 
@@ -199,6 +199,6 @@ test "the evening's story goes by the size of the delivery" {
   tab = continue_week(week_after([Goods { coins: 20 }, tuesday]))
   expect text(tab, "h1, #purse, #barrow") == "Wednesday | 50 | {turnips} spring"
   tab.click("Pause")
-  go_home(tab)
+  go_home_early(tab)
   expect text(tab, ".story").starts_with(beginning)
 }

@@ -43,7 +43,7 @@ pub view WayOn() {
   } else if memory.unfinished_week?.today() is some(next) {
     <button class="primary" on.click={game.continue_week()}>"On to {next.title}"</button>
   }
-  <button class="link" on.click={game.leave()}>"Front page"</button>
+  <button class="link" on.click={game.show_front_page()}>"Front page"</button>
 }
 
 fn has_ended_week() -> Bool { game.evening is some(counted) and counted.today() is none }

@@ -3,7 +3,7 @@ import test_tabs { css, wait }
 import ./diary { Diary }
 import ./goods { Goods }
 import ./helpers {
-  continue_week, go_home, open_quietly, pause_at, pick, shake_with, start_week, text,
+  continue_week, go_home_early, open_quietly, pause_at, pick, shake_with, start_week, text,
   wait_for_evening, wait_until, week_after,
 }
 
@@ -15,7 +15,7 @@ test "the evening says what was paid, owed and eaten, and the next day opens wit
   shake_with(tab, [8])
   wait_for_evening(tab)
   expect text(tab, "h1") == "A delivery of 3 turnips" and tab.count(css(".pile .turnip")) == 3
-  expect text(tab, ".account dd") == "5 | −20 | −3 | −18"
+  expect text(tab, ".sheet dd") == "5 | −20 | −3 | −18"
   expect text(tab, ".overnight li")
     == "Paid to the carter 3 coins | Still owed 0 coins | Eaten at supper 1 spring"
   expect text(tab, "#tomorrow") == "Tuesday opens with 2 coins and 2 spring."
@@ -39,7 +39,7 @@ test "an empty purse pays nothing, and the carting is added to the debt" {
   ]))
   expect text(tab, "#purse, #barrow, #debt") == "0 | 4 spring | You owe 4 coins"
   wait_for_evening(tab)
-  expect text(tab, ".account dd") == "0 | 0 | −4 | −4"
+  expect text(tab, ".sheet dd") == "0 | 0 | −4 | −4"
   expect text(tab, ".overnight li b") == "0 coins | 8 coins | 1 spring"
   expect text(tab, "#tomorrow") == "Friday opens with 0 coins, 3 spring and 8 owed."
   tab.click("Front page")
@@ -142,7 +142,7 @@ test "an early day has the usual night, and its tip whether or not that had been
   tab = start_week()
   shake_with(tab, [8])
   pause_at(tab, 60)
-  go_home(tab)
+  go_home_early(tab)
   expect text(tab, "h1, #early, .total dd, .overnight li b")
     == "A delivery of 3 turnips | You went home early, at 1:00. | −18 | 3 coins | 0 coins | 1 spring"
   expect text(tab, "#tomorrow, .tip b")
@@ -159,7 +159,7 @@ test "an early day has the usual night, and its tip whether or not that had been
   told = text(tab, ".tip span, .foretold")
   pause_at(tab, 10)
   expect text(tab, "#purse, #barrow, #keeps strong") == "14 | 2 spring | +10"
-  go_home(tab)
+  go_home_early(tab)
   expect text(tab, "#early, .total dd, .tip span, .foretold")
     == "You went home early, at 0:10. | +10 | {told}"
   tab.click("On to Wednesday")
@@ -192,9 +192,9 @@ test "when two tabs go home early from the same day, only the first counts" {
   shake_with(first, [8, 2])
   shake_with(second, [8])
   pause_at(first, 70)
-  go_home(first)
+  go_home_early(first)
   pause_at(second, 60)
-  go_home(second)
+  go_home_early(second)
   expect text(first, "#early, #uncounted") == "You went home early, at 1:10."
   expect text(second, "#early, #uncounted b")
     == "You went home early, at 1:00. | This day didn’t count."
@@ -206,7 +206,7 @@ test "the pause's profit leaves out an old debt, and an early Friday ends the we
   tab = continue_week(week_after(List.filled(3, Goods { coins: 20 }) + [Goods { spring: 5 }]))
   tab.click("Pause")
   expect text(tab, "#debt b, #keeps strong") == "5 coins | −4"
-  go_home(tab)
+  go_home_early(tab)
   expect text(tab, "#early, .total dd, .overnight li b")
     == "You went home early, at 2:00. | −4 | 0 coins | 9 coins | 1 spring"
   expect tab.count(css(".tip")) == 0
@@ -223,12 +223,12 @@ test "a pause stops promising the day once another tab has counted it" {
   expect text(second, "#keeps") == "Keeps the day, with a profit of −18 after carting."
   shake_with(first, [8, 2])
   first.click("Pause")
-  go_home(first)
+  go_home_early(first)
   expect not second.has_text(css("dialog"), "Keeps the day")
   expect text(second, "#wont-count")
     == "This day won’t count. Another tab has already counted it. Its profit is −18 after carting."
   expect text(second, "dialog button") == "Give up the day | Go home early | Back to the pit"
-  go_home(second)
+  go_home_early(second)
   expect text(second, "#uncounted b, #tomorrow")
     == "This day didn’t count. | Tuesday opens with 27 coins and an empty barrow."
 }
@@ -272,7 +272,7 @@ test "whatever becomes of the week, and whenever, the pause and the evening agre
   if timing is :before_pause | :missed_before_pause { tab.click("Pause") }
 
   promise = text(tab, "#keeps, #wont-count")
-  go_home(tab)
+  go_home_early(tab)
   has_counted = tab.count(css("#uncounted")) == 0
   expect has_counted == (change == :nothing)
   expect promise

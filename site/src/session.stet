@@ -17,7 +17,7 @@ pub type Session {
   pub readonly pit: Market,
   pub readonly now: Int = 0,
   // The seconds that the clock showed when the broker went home early.
-  pub readonly left_at: Int? = none,
+  pub readonly ended_early_at: Int? = none,
   // The latest bulletin, which stays here after the newsboy has gone.
   pub readonly round: Round? = none,
   // The story that yesterday's tip promised for the first bulletin.
@@ -39,11 +39,11 @@ pub type Session {
   // Only the player changes the loop.
   claim every method except [rope_in, let_go, drop_rope, close] { identical(@links, old @links) }
   // Drawing it does nothing else.
-  claim every method except [tick, close, note_leaving] {
+  claim every method except [tick, close, note_early_end] {
     identical(self, Session { ..old self, links: @links })
   }
   // Nothing else says that the broker went home early.
-  claim every method except [note_leaving] { @left_at == old @left_at }
+  claim every method except [note_early_end] { @ended_early_at == old @ended_early_at }
   // The clock stops at the bell, and waits for a lesson only at the opening.
   claim 0 <= @now <= @today.ticks()
   claim if @is_in_lesson() { @now == 0 }
@@ -109,7 +109,7 @@ pub fn Session.new(
   foretold: News? = none,
 ) -> Session {
   claim result.today == today and result.pit.opening == opening and result.pit.broker == opening
-  claim result.foretold == foretold and result.left_at is none
+  claim result.foretold == foretold and result.ended_early_at is none
 
   var rng = random.new(seed)
   var traders = crowd.gather(edit rng)
@@ -210,10 +210,12 @@ pub fn Session.tick(edit self) {
   }
 }
 
-pub fn Session.note_leaving(edit self) {
-  claim identical(self, Session { ..old self, left_at: (old self).seconds_left() })
+// This is only the first step of going home early. The rest is `early.end_day`, which runs the
+// clock down from outside this file, so that the skipped time can pass only by ticks.
+pub fn Session.note_early_end(edit self) {
+  claim identical(self, Session { ..old self, ended_early_at: (old self).seconds_left() })
 
-  @left_at = @seconds_left()
+  @ended_early_at = @seconds_left()
 }
 
 // Returns false if the trader is resting, or is in the loop already.

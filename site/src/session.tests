@@ -1,6 +1,6 @@
+import ./early
 import ./goods { Goods }
 import ./helpers { autumn, spring }
-import ./leaving
 import ./opinion { Opinion }
 import ./trader { Call, Trader, Wish }
 import ./words
@@ -42,10 +42,10 @@ test "going home early ends the day at any tick, and a loop that's drawn trades 
   _ = close_any_deal(edit session)
   for seat in 0..deal.seat_count { _ = session.rope_in(seat) }
   before = copy session
-  leaving.end_early(edit session)
+  early.end_day(edit session)
   session.tick()
   expect session.close() == :too_late
-  expect session.seconds_left() == 0 and session.left_at == before.seconds_left()
+  expect session.seconds_left() == 0 and session.ended_early_at == before.seconds_left()
   expect session.pit.traders.all(trader => trader.signal() is none)
   expect session.pit.broker == before.pit.broker and session.deals == before.deals
   expect session.spreading() is none
@@ -63,7 +63,7 @@ test "after going home in Friday's first round, all ten have heard all five bull
   var opinions = session.pit.traders.map(trader => trader.opinion)
   for news in stories { opinions = opinions.map(opinion => opinion.after_news(news)) }
   for _ in 0..250 { session.tick() }
-  leaving.end_early(edit session)
+  early.end_day(edit session)
   expect stories.size == 5 and stories[0] == :navy and session.round?.news == stories[4]
   expect session.pit.traders.map(trader => trader.opinion) == opinions
 }
@@ -72,8 +72,8 @@ test "the time of leaving is the one that the clock showed, even on the first an
   (ticks, seconds) = each((0, 100), (9, 100), (10, 99), (999, 1))
   var session = Session(:wednesday, 1)
   for _ in 0..ticks { session.tick() }
-  leaving.end_early(edit session)
-  expect session.left_at == seconds
+  early.end_day(edit session)
+  expect session.ended_early_at == seconds
 }
 
 test "every bulletin reaches every trader once, before the next one and before the bell" {

@@ -1,7 +1,7 @@
 import test_tabs { css, wait }
 import ./goods { Goods }
 import ./helpers {
-  continue_week, go_home, label, pause_at, shake_with, start_week, text, wait_for_evening,
+  continue_week, go_home_early, label, pause_at, shake_with, start_week, text, wait_for_evening,
   wait_until, week_after,
 }
 
@@ -78,7 +78,7 @@ test "the tip has come true by the bell, even if the broker goes home before it'
   tab = start_week()
   shake_with(tab, [8, 2])
   tab.click("Pause")
-  go_home(tab)
+  go_home_early(tab)
   told = text(tab, ".foretold")
   tab.click("On to Tuesday")
   shake_with(tab, [8, 0, 3])
@@ -88,6 +88,6 @@ test "the tip has come true by the bell, even if the broker goes home before it'
   expect text(tab, "#clock, .headline, .tip b, .bell")
     == "0:00 | {told} | Your tip for tomorrow | Hands down!"
   wait(2s)
-  expect text(tab, "#early, .account dt, .account dd")
+  expect text(tab, "#early, .sheet dt, .sheet dd")
     == "You went home early, at 1:20. | Purse after 1 deal | 39 | What you came with | −27 | Profit | +12"
 }

@@ -55,7 +55,9 @@ view Pause() {
   <Handbook title="Paused" on.close={game.resume()} on.keydown={keys.press(event)}>
     <div class="ways-out">
       <div>
-        <button aria-describedby="loses" on.click={game.leave()}>"Give up the day"</button>
+        <button aria-describedby="loses" on.click={game.show_front_page()}>
+          "Give up the day"
+        </button>
         <p id="loses"><b>"Loses the day,"</b> " and every deal that you’ve made in it."</p>
       </div>
       if not game.current.is_in_lesson() {

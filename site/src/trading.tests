@@ -2,8 +2,8 @@
 import test_tabs { BoundingBox, BrowserTab, css, wait }
 import ./goods { Goods }
 import ./helpers {
-  continue_week, drag_through, go_home, is_inside, rope_a_crowd, shake_with, start, start_week,
-  text, wait_for_evening, wait_until, week_after, window,
+  continue_week, drag_through, go_home_early, is_inside, rope_a_crowd, shake_with, start,
+  start_week, text, wait_for_evening, wait_until, week_after, window,
 }
 import ./week { Week }
 
@@ -131,7 +131,7 @@ test "nothing overlaps or is cut off in an early evening" {
   tab = continue_week(laden_thursday())
   tab.set_reduced_motion(true)
   tab.click("Pause")
-  go_home(tab)
+  go_home_early(tab)
   expect text(tab, "#early") == "You went home early, at 1:50."
   expect_tidy_page(tab, ".scene, h1, p, dt, dd, li, .stars, button")
 }

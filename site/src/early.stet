@@ -6,12 +6,12 @@ import ./reckoning
 import ./session { Session }
 
 // The rest of the day passes at once, without the broker.
-pub fn end_early(edit session: Session) {
+pub fn end_day(edit session: Session) {
   require not session.is_over() and not session.is_in_lesson()
 
   // The clock goes to 0:00, and every hand comes down.
   claim session.is_over() and session.seconds_left() == 0
-  claim session.left_at == (old session).seconds_left()
+  claim session.ended_early_at == (old session).seconds_left()
   claim every seat: Seat { session.pit.signal(seat) is none }
 
   // It's still the same day, and no deal is made, whatever loop is drawn.
@@ -23,7 +23,7 @@ pub fn end_early(edit session: Session) {
   claim reckoning.profit(session.pit.opening, session.pit.broker)
     == reckoning.profit((old session.pit).opening, (old session.pit).broker)
 
-  session.note_leaving()
+  session.note_early_end()
   while not session.is_over() {
     invariant if session.is_over() {
       every seat: Seat { session.pit.traders[seat].call is none }
