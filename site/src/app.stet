@@ -11,6 +11,7 @@ import ./keys
 import ./memory
 import ./offer
 import ./overnight
+import ./pause
 import ./pit
 import ./session { Session }
 import ./ticket { Ticket }
@@ -28,7 +29,7 @@ claim never uses Session.tick except [game.keep_time, early.end_day]
 // Only the pause can end a day early.
 claim never uses Session.note_early_end except [early.end_day]
 claim never uses early.end_day except [game.go_home_early]
-claim never uses game.go_home_early except [trading.Pause]
+claim never uses game.go_home_early except [pause.Pause]
 
 // Beginning a day replaces the session, so only the screens between days may do it.
 claim never uses game.begin except [front.DayButton, Home]
