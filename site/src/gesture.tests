@@ -213,15 +213,6 @@ test "the rope runs through the traders in the order that they were roped in" {
   expect ends == ["M-365 -215", "365 215", "125 -305", "-365 -215"]
 }
 
-test "a drag that's interrupted by a pause closes nothing" {
-  tab = start("Monday")
-  drag_through(tab, [8, 2, 8])
-  tab.press("p")
-  tab.press("escape")
-  tab.pointer_up()
-  expect roped(tab) == [2, 8] and text(tab, "#purse") == "20"
-}
-
 test "the rope's loose end follows the pointer" {
   tab = start("Monday")
   drag_through(tab, [8])

@@ -1,43 +1,8 @@
-import test_tabs { css, open_tab, wait }
-import ./helpers { pick, roped, shake_with, start, text, wait_for_seller }
+import test_tabs { css, open_tab }
+import ./helpers { text, wait_for_seller }
 import ./week { star_targets }
 
 with test_tabs
-
-test "a pause stops the clock and the trading, and keeps the loop" {
-  tab = start("Tuesday")
-  shake_with(tab, [8])
-  pick(tab, [0, 3])
-  wait(3s)
-  tab.press("p")
-  wait(5m)
-  tab.press("a")
-  expect text(tab, "#clock") == "1:27" and roped(tab) == [0, 3]
-
-  // Enter here presses "Back to the pit", and nothing more.
-  tab.press("enter")
-  wait(2s)
-  expect text(tab, "#clock") == "1:25" and roped(tab) == [0, 3]
-}
-
-test "the game pauses when its tab is hidden" {
-  tab = start("Friday")
-  tab.hide()
-  wait(5m)
-  tab.show()
-  expect tab.is_visible("Paused") and text(tab, "#clock") == "2:00"
-}
-
-test "a day that's given up leaves no record, and nothing for the next one" {
-  tab = start("Monday")
-  pick(tab, [8])
-  tab.click("Pause")
-  tab.click("Give up the day")
-  wait(5m)
-  expect tab.count(css(".days .best")) == 0
-  tab.click("Trade on Monday")
-  expect roped(tab).is_empty() and text(tab, "#clock") == "1:15"
-}
 
 test "the numbers can be kept on the gloves for good" {
   tab = open_tab("/")

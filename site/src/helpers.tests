@@ -205,7 +205,16 @@ pub fn trade_through_monday(tab: BrowserTab) -> Int {
   profit
 }
 
-// ---- Ending a day early ----
+// ---- The buttons ----
+
+pub fn tab_to(tab: BrowserTab, target: Str) {
+  for _ in 0..20 {
+    tab.press("tab")
+    if tab.is_focused(target) { return }
+  }
+
+  panic("Tab never got there")
+}
 
 pub fn pause_at(tab: BrowserTab, seconds_left: Int) {
   wait_until(tab, seconds_left)
@@ -220,6 +229,8 @@ pub fn go_home_early(tab: BrowserTab) {
 
 // ---- Measuring ----
 
+pub const common_screens = [(1280, 800), (390, 800), (360, 640), (844, 390)]
+
 pub fn window(width: Int, height: Int) -> BoundingBox {
   BoundingBox { x: 0.0, y: 0.0, width: F64(width), height: F64(height) }
 }
@@ -227,4 +238,14 @@ pub fn window(width: Int, height: Int) -> BoundingBox {
 pub fn is_inside(inner: BoundingBox, outer: BoundingBox) -> Bool {
   outer.x <= inner.x <= inner.x + inner.width <= outer.x + outer.width
     and outer.y <= inner.y <= inner.y + inner.height <= outer.y + outer.height
+}
+
+// The matches are all inside the bounds, and none overlaps another.
+pub fn expect_apart(tab: BrowserTab, selector: Str, bounds: BoundingBox) {
+  boxes = tab.bounding_boxes(css(selector)).filter(box => box.height > 0.0)
+  expect boxes.size >= 2
+  for at, box in boxes {
+    expect is_inside(box, bounds)
+    for other in boxes[..at] { expect not box.overlaps(other) }
+  }
 }

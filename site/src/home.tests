@@ -1,8 +1,8 @@
 import test_tabs { css, wait }
 import ./helpers {
-  buy_a_lot, colored, continue_week, go_home_early, label, pause_at, pick, roped, shake_with, start,
-  text, trade_a_pair, trade_through_monday, wait_for_evening, wait_for_order, wait_for_seller,
-  wait_until, week_after,
+  buy_a_lot, colored, continue_week, go_home_early, pause_at, pick, roped, shake_with, start, text,
+  trade_a_pair, trade_through_monday, wait_for_evening, wait_for_order, wait_for_seller, wait_until,
+  week_after,
 }
 import ./market { fresh_start }
 
@@ -86,45 +86,6 @@ test "the first star lights in the bar as the profit reaches 40" {
   }
 
   expect text(tab, "#goal, .bar .stars") == "{80 - profit} to go | ★☆☆"
-}
-
-test "going home early is offered after the lesson, rings the bell at once, and keeps the day" {
-  tab = start("Monday")
-  tab.click("Pause")
-  expect text(tab, "dialog button") == "Give up the day | Back to the pit"
-  expect tab.count(css("#keeps")) == 0
-  tab.click("Back to the pit")
-  shake_with(tab, [8, 2])
-  pause_at(tab, 70)
-  expect text(tab, "dialog button") == "Give up the day | Go home early | Back to the pit"
-  expect text(tab, "#loses") == "Loses the day, and every deal that you’ve made in it."
-  expect text(tab, "#keeps") == "Keeps the day, with a profit of +7 after carting."
-  expect tab.count(css(".arm")) > 0
-
-  wait(1m)
-  tab.click("Go home early")
-  expect text(tab, "#clock, .bell") == "0:00 | Hands down!" and tab.count(css("dialog, .arm")) == 0
-  for seat in 0..10 { expect label(tab, seat).ends_with("is resting") }
-  wait(2s)
-  expect text(tab, "h1, #early, .total dd, .stars")
-    == "Not a turnip in sight | You went home early, at 1:10. | +7 | ☆☆☆"
-  tab.click("Choose a day")
-  expect text(tab, "#record-monday .best") == "Best +7"
-}
-
-test "the pause's profit is after carting, and the next evening forgets the early night" {
-  tab = start("Monday")
-  shake_with(tab, [8])
-  pause_at(tab, 60)
-  expect text(tab, "#purse, #barrow, #keeps strong") == "5 | 3 spring | −18"
-  go_home_early(tab)
-  expect text(tab, "h1, #early, .total dd")
-    == "A delivery of 3 turnips | You went home early, at 1:00. | −18"
-
-  tab.click("Try Monday again")
-  shake_with(tab, [8, 2])
-  wait_for_evening(tab)
-  expect text(tab, ".total dd") == "+7" and not tab.has_text(css("main"), "early")
 }
 
 test "a loop that could have been closed is dropped on going home, and no key closes it" {

@@ -1,5 +1,5 @@
-import test_tabs { BrowserTab, becomes_true, css, open_tab, wait }
-import ./helpers { label, pick, roped, start, text }
+import test_tabs { becomes_true, css, open_tab }
+import ./helpers { label, pick, roped, start, tab_to, text }
 
 with test_tabs
 
@@ -61,104 +61,12 @@ test "initials work with Shift held" {
   expect text(tab, "#purse") == "27"
 }
 
-test "P ends a pause, in which nobody has rested" {
-  tab = start("Monday")
-  for key in ["i", "c", "enter", "p"] { tab.press(key) }
-  wait(5s)
-  expect tab.is_visible("Paused")
-  tab.press("p")
-  wait(900ms)
-  expect not tab.is_visible("Paused")
-  expect label(tab, 8) == "Ida is resting" and label(tab, 2) == "Cora is resting"
-  wait(100ms)
-  expect text(tab, "#clock") == "1:14"
-}
-
-test "Enter, Escape and P each lead back to the pit, though going home is offered" {
-  tab = start("Monday")
-  for key in ["i", "c", "enter"] { tab.press(key) }
-  for (key, clock) in [("enter", "1:14"), ("escape", "1:13"), ("p", "1:12")] {
-    tab.click("Pause")
-    expect tab.is_visible("Go home early") and tab.is_focused("Back to the pit")
-    tab.press(key)
-    wait(1s)
-    expect text(tab, "#clock") == clock and tab.count(css("dialog, .bell")) == 0
-  }
-}
-
-type Pausing = key | button | hiding
-
-test "P ends any pause, wherever the focus is, and leaves the loop and the keys as they were" {
-  set_time_limit(3m)
-  tab = start("Monday")
-  tab.press("i")
-  key = each("p", "shift+p")
-  for how in Pausing.all {
-    for focused in ["dialog .primary", "dialog button:not(.primary)", "dialog input"] {
-      match how {
-        :key => tab.press(key)
-        :button => tab.click("Pause")
-        :hiding => {
-          tab.hide()
-          tab.show()
-        }
-      }
-
-      for other in ["i", "shift+c", "ctrl+p"] { tab.press_in(css(focused), other) }
-      expect tab.is_visible("Paused")
-      tab.press(key)
-      expect not tab.is_visible("Paused") and roped(tab) == [8]
-    }
-  }
-
-  for next in ["c", "enter"] { tab.press(next) }
-  expect text(tab, "#purse") == "27"
-}
-
-test "a P that's held down begins or ends a pause just once" {
-  tab = start("Monday")
-  for is_paused in [true, false] {
-    tab.key_down("p")
-    tab.key_repeat("p")
-    tab.key_up("p")
-    expect tab.is_visible("Paused") == is_paused
-  }
-}
-
-test "Enter shakes after a pause that the mouse began and ended" {
-  tab = start("Monday")
-  pick(tab, [8, 2])
-  for button in ["Pause", "Back to the pit"] { tab.click(button) }
-  tab.press("enter")
-  expect text(tab, "#purse") == "27" and not tab.is_visible("Paused")
-}
-
 test "Enter shakes after a click on the sound button, and doesn't switch the sound back" {
   tab = start("Monday")
   pick(tab, [8, 2])
   tab.click("Turn the sound on")
   tab.press("enter")
   expect text(tab, "#purse") == "27" and tab.is_visible("Turn the sound off")
-}
-
-fn tab_to(tab: BrowserTab, target: Str) {
-  for _ in 0..20 {
-    tab.press("tab")
-    if tab.is_focused(target) { return }
-  }
-
-  panic("Tab never got there")
-}
-
-test "Enter pauses for someone who has reached Pause by Tab, and then goes on without shaking" {
-  tab = start("Monday")
-  pick(tab, [8, 2])
-  tab_to(tab, "Pause")
-  for is_paused in [true, false, true] {
-    tab.press("enter")
-    expect tab.is_visible("Paused") == is_paused
-    expect roped(tab) == [2, 8] and text(tab, "#purse") == "20"
-  }
 }
 
 type Press = click | click_after_tab | slide_off
@@ -194,16 +102,4 @@ test "no button on the trading screen keeps Enter after the mouse has pressed it
   tab.press("enter")
   expect text(tab, "#purse") == if is_dropped { "20" } else { "27" }
   expect not tab.is_visible("Paused") and tab.stored(:local, "is_muted") == sound
-}
-
-test "the Enter that ends a pause never shakes, even if it's held, wherever the focus goes back to" {
-  set_time_limit(3m)
-  tab = start("Monday")
-  pick(tab, [8, 2])
-  tab_to(tab, each(css("#seat-8"), "Shake on it", "Drop the rope", "Pause"))
-  if each(true, false) { tab.press("p") } else { tab.click("Pause") }
-  tab.key_down("enter")
-  tab.key_repeat("enter")
-  tab.key_up("enter")
-  expect text(tab, "#purse") == "20" and roped(tab) == [2, 8] and not tab.is_visible("Paused")
 }

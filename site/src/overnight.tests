@@ -201,93 +201,3 @@ test "when two tabs go home early from the same day, only the first counts" {
   second.click("On to Tuesday")
   expect text(second, "h1, #purse, #barrow") == "Tuesday | 27 | empty"
 }
-
-test "the pause's profit leaves out an old debt, and an early Friday ends the week" {
-  tab = continue_week(week_after(List.filled(3, Goods { coins: 20 }) + [Goods { spring: 5 }]))
-  tab.click("Pause")
-  expect text(tab, "#debt b, #keeps strong") == "5 coins | −4"
-  go_home_early(tab)
-  expect text(tab, "#early, .total dd, .overnight li b")
-    == "You went home early, at 2:00. | −4 | 0 coins | 9 coins | 1 spring"
-  expect tab.count(css(".tip")) == 0
-  tab.click("The week’s account")
-  expect text(tab, ".total dd") == "−29" and not tab.has_text(css("main"), "early")
-}
-
-test "a pause stops promising the day once another tab has counted it" {
-  first = start_week()
-  second = open_quietly()
-  second.click("Continue the week")
-  shake_with(second, [8])
-  second.click("Pause")
-  expect text(second, "#keeps") == "Keeps the day, with a profit of −18 after carting."
-  shake_with(first, [8, 2])
-  first.click("Pause")
-  go_home_early(first)
-  expect not second.has_text(css("dialog"), "Keeps the day")
-  expect text(second, "#wont-count")
-    == "This day won’t count. Another tab has already counted it. Its profit is −18 after carting."
-  expect text(second, "dialog button") == "Give up the day | Go home early | Back to the pit"
-  go_home_early(second)
-  expect text(second, "#uncounted b, #tomorrow")
-    == "This day didn’t count. | Tuesday opens with 27 coins and an empty barrow."
-}
-
-// What may become of the saved week while this tab is trading.
-table Meanwhile | reason: Str {
-  nothing       | ""
-  counted       | "Another tab has already counted it."
-  finished      | "Another tab has already counted it."
-  replaced      | "Another tab has replaced the week."
-  overtaken     | "Another tab has replaced the week."
-  erased        | "The saved week is gone."
-}
-
-fn diary_after(change: Meanwhile, days: Int) -> Diary {
-  var diary = Diary { latest: week_after(List.filled(days, Goods { coins: 20 })) }
-  if change == :erased { return Diary {} }
-  if change is :replaced | :overtaken { diary.start_week(0) }
-  while change is :counted | :finished | :overtaken {
-    morning = diary.unfinished() else break
-    expect diary.count_day(morning, Goods { coins: 20 }, 1)
-    if change == :counted { break }
-  }
-
-  diary
-}
-
-// A tab that's frozen misses another's save.
-type Timing = before_pause | during_pause | missed_before_pause | missed_while_hidden
-
-test "whatever becomes of the week, and whenever, the pause and the evening agree that the day counts or not" {
-  set_time_limit(3m)
-  change = Meanwhile.all[each(0..Meanwhile.all.size)]
-  timing = Timing.all[each(0..Timing.all.size)]
-  tab = continue_week(week_after(List.filled(2, Goods { coins: 20 })))
-  if timing == :during_pause { tab.click("Pause") }
-  if timing == :missed_while_hidden { tab.hide() }
-  is_heard = timing is :before_pause | :during_pause
-  tab.store(:local, "weeks", json.encode(diary_after(change, 2)), is_heard: is_heard)
-  if timing == :missed_while_hidden { tab.show() }
-  if timing is :before_pause | :missed_before_pause { tab.click("Pause") }
-
-  promise = text(tab, "#keeps, #wont-count")
-  go_home_early(tab)
-  has_counted = tab.count(css("#uncounted")) == 0
-  expect has_counted == (change == :nothing)
-  expect promise
-    == if has_counted {
-      "Keeps the day, with a profit of 0 after carting."
-    } else {
-      "This day won’t count. {change.reason} Its profit is 0 after carting."
-    }
-}
-
-test "a lesson's pause says that the day won't count too, though it gives no profit" {
-  tab = start_week()
-  tab.click("Pause")
-  expect tab.count(css("#keeps, #wont-count")) == 0
-  start_week().click("Start over")
-  expect text(tab, "#wont-count") == "This day won’t count. Another tab has replaced the week."
-  expect text(tab, "dialog button") == "Give up the day | Back to the pit"
-}

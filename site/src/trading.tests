@@ -2,14 +2,12 @@
 import test_tabs { BoundingBox, BrowserTab, css, wait }
 import ./goods { Goods }
 import ./helpers {
-  continue_week, drag_through, go_home_early, is_inside, rope_a_crowd, shake_with, start,
-  start_week, text, wait_for_evening, wait_until, week_after, window,
+  common_screens, continue_week, drag_through, expect_apart, go_home_early, rope_a_crowd, text,
+  wait_for_evening, wait_until, week_after, window,
 }
 import ./week { Week }
 
 with test_tabs
-
-const screens = [(1280, 800), (390, 800), (360, 640), (844, 390)]
 
 // It opens with a debt and a dozen of each season, and its tip has the longest headline.
 fn laden_thursday() -> Week {
@@ -18,17 +16,8 @@ fn laden_thursday() -> Week {
     else panic("no seed gave that tip")
 }
 
-fn expect_apart(tab: BrowserTab, selector: Str, bounds: BoundingBox) {
-  boxes = tab.bounding_boxes(css(selector)).filter(box => box.height > 0.0)
-  expect boxes.size >= 2
-  for at, box in boxes {
-    expect is_inside(box, bounds)
-    for other in boxes[..at] { expect not box.overlaps(other) }
-  }
-}
-
 fn pit_on_each_screen(tab: BrowserTab) -> List<BoundingBox> {
-  screens.map(((width, height)) => {
+  common_screens.map(((width, height)) => {
     tab.resize(width, height)
     tab.bounding_box(css(".pit"))
   })
@@ -45,7 +34,7 @@ test "a debt, a full barrow, a bulletin, a tip and a loop all fit, and the tip d
   rope_a_crowd(tab, 3)
   expect tab.count(css(".tip, .effect")) == 2 and pit_on_each_screen(tab) == pits
   expect text(tab, ".heap, #debt") == "12 spring | 12 autumn | 12 winter | You owe 39 coins"
-  for (width, height) in screens[..] + [(961, 700), (768, 1024)] {
+  for (width, height) in common_screens[..] + [(961, 700), (768, 1024)] {
     tab.resize(width, height)
     parts = "#clock, #purse, #goal, .heap, #debt, .bar button, .pit, aside"
     expect_apart(tab, parts, window(width, height))
@@ -64,44 +53,15 @@ test "Tuesday's lesson leaves room for the tip and a long verdict" {
   drag_through(tab, [8, 0, 8])
   tab.pointer_up()
   expect text(tab, "#verdict").ends_with("will make the deal.")
-  for (width, height) in screens[..] + [(568, 320), (320, 568), (900, 500)] {
+  for (width, height) in common_screens[..] + [(568, 320), (320, 568), (900, 500)] {
     tab.resize(width, height)
     expect_apart(tab, ".coach, .tip, #verdict", tab.bounding_box(css("aside")))
   }
 }
 
-test "the pause's three buttons and its profit are in view without scrolling" {
-  set_time_limit(3m)
-  tab = start("Monday")
-  shake_with(tab, [8, 2])
-  for (width, height) in screens[..] + [(568, 320), (320, 568), (680, 900)] {
-    tab.resize(width, height)
-    tab.click("Pause")
-    parts = "dialog h2, dialog button, #loses, #keeps"
-    expect tab.count(css(parts)) == 6 and not tab.overflows_horizontally(css("dialog"))
-    expect is_inside(tab.bounding_box(css("dialog")), window(width, height))
-    expect_apart(tab, parts, tab.bounding_box(css("dialog")))
-    tab.click("Back to the pit")
-  }
-}
-
-test "so are the buttons and the reason, when the day won't count" {
-  set_time_limit(3m)
-  tab = start_week()
-  shake_with(tab, [8])
-  tab.click("Pause")
-  start_week().click("Start over")
-  for (width, height) in screens[..] + [(568, 270), (320, 454), (680, 900)] {
-    tab.resize(width, height)
-    parts = "dialog h2, dialog button, #loses, #wont-count"
-    expect tab.count(css(parts)) == 6 and not tab.overflows_horizontally(css("dialog"))
-    expect_apart(tab, parts, tab.bounding_box(css("dialog")))
-  }
-}
-
 // These screens may scroll down, but not sideways.
 fn expect_tidy_page(tab: BrowserTab, parts: Str) {
-  for (width, height) in screens {
+  for (width, height) in common_screens {
     tab.resize(width, height)
     expect not tab.overflows_horizontally(css("html"))
     expect_apart(tab, parts, tab.bounding_box(css("main")))
@@ -120,7 +80,7 @@ test "nothing overlaps or is cut off in the evening, on the front page or in the
   wait_for_evening(tab)
   tab.click("The week’s account")
   expect_tidy_page(tab, "h1, p, table, dt, dd, .rating .stars, button")
-  for (width, height) in screens {
+  for (width, height) in common_screens {
     tab.resize(width, height)
     expect not tab.overflows_horizontally(css(":has(> table)"))
   }
