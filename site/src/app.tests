@@ -1,5 +1,8 @@
-import test_tabs { css, open_tab, wait }
-import ./helpers { start, wait_for_evening }
+import test_tabs { BrowserTab, css, open_tab, wait }
+import ./helpers {
+  common_screens, continue_week, expect_apart, go_home_early, laden_thursday, start, text,
+  wait_for_evening,
+}
 
 with test_tabs
 
@@ -27,4 +30,41 @@ test "every screen fits a small phone" {
   expect not tab.overflows_horizontally(css("html")) and not tab.overflows_horizontally(css(".bar"))
   wait_for_evening(tab)
   expect tab.is_visible("A delivery of 3 turnips") and not tab.overflows_horizontally(css("html"))
+}
+
+// These screens may scroll down, but not sideways.
+fn expect_tidy_page(tab: BrowserTab, parts: Str) {
+  for (width, height) in common_screens {
+    tab.resize(width, height)
+    expect not tab.overflows_horizontally(css("html"))
+    expect_apart(tab, parts, tab.bounding_box(css("main")))
+  }
+}
+
+test "nothing overlaps or is cut off in the evening, on the front page or in the account" {
+  set_time_limit(8m)
+  tab = continue_week(laden_thursday())
+  tab.set_reduced_motion(true)
+  wait_for_evening(tab)
+  expect_tidy_page(tab, ".scene, h1, p, dt, dd, li, .stars, button")
+  tab.click("Front page")
+  expect_tidy_page(tab, ".poster, h1, h2, p, button")
+  tab.click("Continue the week")
+  wait_for_evening(tab)
+  tab.click("The week’s account")
+  expect_tidy_page(tab, "h1, p, table, dt, dd, .rating .stars, button")
+  for (width, height) in common_screens {
+    tab.resize(width, height)
+    expect not tab.overflows_horizontally(css(":has(> table)"))
+  }
+}
+
+test "nothing overlaps or is cut off in an early evening" {
+  set_time_limit(3m)
+  tab = continue_week(laden_thursday())
+  tab.set_reduced_motion(true)
+  tab.click("Pause")
+  go_home_early(tab)
+  expect text(tab, "#early") == "You went home early, at 1:50."
+  expect_tidy_page(tab, ".scene, h1, p, dt, dd, li, .stars, button")
 }

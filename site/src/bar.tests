@@ -77,3 +77,22 @@ test "the clock takes its warning color at 0:15" with test_tabs {
   wait(100ms)
   expect text(tab, ".closing #clock") == "0:15"
 }
+
+test "the first star lights in the bar as the profit reaches 40" with test_tabs {
+  tab = start("Monday")
+  var profit = 0
+  while profit < 40 {
+    expect text(tab, "#goal, .bar .stars") == "{40 - profit} to go | ☆☆☆"
+    profit += trade_a_pair(tab)
+    wait(1s)
+  }
+
+  expect text(tab, "#goal, .bar .stars") == "{80 - profit} to go | ★☆☆"
+}
+
+test "the clock counts down to the bell" with test_tabs {
+  tab = start("Wednesday")
+  expect text(tab, "#clock, #purse, #goal, #barrow") == "1:40 | 20 | 60 to go | empty"
+  wait(41s)
+  expect text(tab, "#clock") == "0:59"
+}

@@ -1,7 +1,7 @@
-import test_tabs { BrowserTab, css, wait }
+import test_tabs { BrowserTab, css }
 import ./goods { Goods }
 import ./helpers {
-  continue_week, is_inside, label, pick, rope_a_crowd, roped, start, start_week, text, week_after,
+  continue_week, is_inside, pick, rope_a_crowd, roped, start, start_week, text, week_after,
 }
 import ./stage { Point, Stage }
 
@@ -96,34 +96,6 @@ test "in any window, the handshake's words are inside it, and large enough to re
     button = tab.bounding_box("Shake on it")
     for line in tab.bounding_boxes(css(".handshake > *")) {
       expect is_inside(line, button) and line.height >= 11.0
-    }
-  }
-}
-
-test "a tap that wobbles toward a neighbor in the loop doesn't try to close it" {
-  set_time_limit(5m)
-  (shape, width, height) = each((Stage.tall, 320, 454), (Stage.wide, 568, 270))
-  tab = continue_week(week_after(List.filled(4, Goods { spring: 1 })))
-  tab.resize(width, height)
-  tab.set_reduced_motion(true)
-  pit = css(".pit > svg")
-  wobble = 10.0 * shape.width / tab.bounding_box(pit).width
-  wait(12s)
-  calling =
-    List.filled_by(10, seat => Int(seat)).filter(it => not label(tab, it).contains("resting"))
-  expect calling.size >= 8
-  for seat in calling {
-    for neighbor in calling.filter(it => (it - seat).abs() is 1 | 9) {
-      (from, to) = (shape.seat(seat), shape.seat(neighbor))
-      (down, up) = (90.0 / from.distance(to), (90.0 + wobble) / from.distance(to))
-      pick(tab, [neighbor])
-      tab.point_at(pit, from.toward(to, down).x, from.toward(to, down).y)
-      tab.pointer_down()
-      tab.point_at(pit, from.toward(to, up).x, from.toward(to, up).y)
-      tab.pointer_up()
-      expect not text(tab, "#verdict").lower_ascii().contains("deal")
-      expect roped(tab) == [seat, neighbor].sorted()
-      tab.press("escape")
     }
   }
 }

@@ -18,6 +18,13 @@ pub fn week_after(bells: [Goods], seed: Int = 0) -> Week {
   week
 }
 
+// It opens with a debt and a dozen of each season, and its tip has the longest headline.
+pub fn laden_thursday() -> Week {
+  bells = [Goods { coins: 27 }, Goods { coins: 30 }, Goods { spring: 13, autumn: 13, winter: 13 }]
+  List.filled_by(99, seed => week_after(bells, seed)).first_where(it => it.tip() == :cellar)
+    else panic("no seed gave that tip")
+}
+
 // ---- Opening the page ----
 
 // The sound is turned off, since it would move the test to Chromium, which is much slower.

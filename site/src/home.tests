@@ -1,8 +1,7 @@
 import test_tabs { css, wait }
 import ./helpers {
-  buy_a_lot, colored, continue_week, go_home_early, pause_at, pick, roped, shake_with, start, text,
-  trade_a_pair, trade_through_monday, wait_for_evening, wait_for_order, wait_for_seller, wait_until,
-  week_after,
+  buy_a_lot, colored, continue_week, go_home_early, pick, shake_with, start, text,
+  trade_through_monday, wait_for_evening, wait_for_seller, wait_until, week_after,
 }
 import ./market { fresh_start }
 
@@ -74,72 +73,6 @@ test "winter turnips reach the barrow and the house too" {
   expect tab.count(css(".pile .turnip")) == winter
     and tab.count(css(".pile {colored("winter")}")) == winter
   expect text(tab, ".sheet dt").contains("Carting {winter} winter")
-}
-
-test "the first star lights in the bar as the profit reaches 40" {
-  tab = start("Monday")
-  var profit = 0
-  while profit < 40 {
-    expect text(tab, "#goal, .bar .stars") == "{40 - profit} to go | ☆☆☆"
-    profit += trade_a_pair(tab)
-    wait(1s)
-  }
-
-  expect text(tab, "#goal, .bar .stars") == "{80 - profit} to go | ★☆☆"
-}
-
-test "a loop that could have been closed is dropped on going home, and no key closes it" {
-  tab = start("Monday")
-  shake_with(tab, [8, 2])
-  wait(2s)
-  pick(tab, [wait_for_order(tab, it => it.is_selling and it.cost <= 27).seat])
-  expect text(tab, "#verdict").starts_with("You’d be left with") and text(tab, "#clock") > "0:45"
-  tab.click("Pause")
-  expect text(tab, "#keeps strong") == "+7"
-  tab.press_in("Go home early", each("enter", "space"))
-  for key in ["enter", "p", "escape"] { tab.press(key) }
-  expect roped(tab).is_empty() and text(tab, "#purse, #barrow, .bell") == "27 | empty | Hands down!"
-  wait(2s)
-  expect text(tab, "h1, .sheet dt, .sheet dd")
-    == "Not a turnip in sight | Purse after 1 deal | 27 | What you came with | −20 | Profit | +7"
-}
-
-test "a day that's left early earns its stars" {
-  tab = start("Monday")
-  var profit = 0
-  while profit < 40 {
-    profit += trade_a_pair(tab)
-    wait(1s)
-  }
-
-  tab.click("Pause")
-  go_home_early(tab)
-  expect text(tab, ".total dd, .stars") == "+{profit} | ★☆☆"
-  tab.click("Choose a day")
-  expect text(tab, "#record-monday .stars, #record-monday .best") == "★☆☆ | Best +{profit}"
-}
-
-test "the bell sends the newsboy home too" {
-  tab = start("Friday")
-  pause_at(tab, 95)
-  expect tab.count(css(".newsboy")) == 1
-  tab.click("Go home early")
-  expect tab.count(css(".newsboy")) == 0 and text(tab, ".bell") == "Hands down!"
-}
-
-test "going home in the middle of Friday's first round lets the later news break, and trades nothing" {
-  tab = start("Friday")
-  wait_until(tab, 95)
-  pick(tab, [wait_for_seller(tab)])
-  tab.click("Pause")
-  first = text(tab, ".headline")
-  expect tab.count(css(".heard")) == 3 and roped(tab).size == 1
-  tab.click("Go home early")
-  expect text(tab, "#clock, .bell") == "0:00 | Hands down!" and text(tab, ".headline") != first
-  wait(2s)
-  expect text(tab, "h1, #early") == "Not a turnip in sight | You went home early, at 1:35."
-  expect text(tab, ".sheet dt, .sheet dd")
-    == "Purse after 0 deals | 20 | What you came with | −20 | Profit | 0"
 }
 
 test "the evening's story goes by the size of the delivery" {

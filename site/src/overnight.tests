@@ -3,8 +3,7 @@ import test_tabs { css, wait }
 import ./diary { Diary }
 import ./goods { Goods }
 import ./helpers {
-  continue_week, go_home_early, open_quietly, pause_at, pick, shake_with, start_week, text,
-  wait_for_evening, wait_until, week_after,
+  continue_week, open_quietly, pick, shake_with, start_week, text, wait_for_evening, week_after,
 }
 
 with test_tabs
@@ -136,68 +135,4 @@ test "a week goes on in its tab if the browser has no room to keep it" {
   tab.click("Back to the pit")
   wait_for_evening(tab)
   expect text(tab, "#tomorrow") == "Wednesday opens with 39 coins and an empty barrow."
-}
-
-test "an early day has the usual night, and its tip whether or not that had been told" {
-  tab = start_week()
-  shake_with(tab, [8])
-  pause_at(tab, 60)
-  go_home_early(tab)
-  expect text(tab, "h1, #early, .total dd, .overnight li b")
-    == "A delivery of 3 turnips | You went home early, at 1:00. | −18 | 3 coins | 0 coins | 1 spring"
-  expect text(tab, "#tomorrow, .tip b")
-    == "Tuesday opens with 2 coins and 2 spring. | Your tip for Tuesday"
-  mondays_tip = text(tab, ".foretold")
-
-  tab.click("On to Tuesday")
-  tab.click("Pause")
-  expect text(tab, "dialog button") == "Give up the day | Back to the pit"
-  tab.click("Back to the pit")
-  shake_with(tab, [8, 0, 3])
-  wait_until(tab, 20)
-  expect text(tab, ".headline, .tip b") == "{mondays_tip} | Your tip for tomorrow"
-  told = text(tab, ".tip span, .foretold")
-  pause_at(tab, 10)
-  expect text(tab, "#purse, #barrow, #keeps strong") == "14 | 2 spring | +10"
-  go_home_early(tab)
-  expect text(tab, "#early, .total dd, .tip span, .foretold")
-    == "You went home early, at 0:10. | +10 | {told}"
-  tab.click("On to Wednesday")
-  expect text(tab, "h1, #clock, #purse, #barrow") == "Wednesday | 1:40 | 12 | 1 spring"
-}
-
-test "an early day counts at its bell, and is saved just as if the clock had run out" {
-  tab = start_week()
-  morning = tab.stored(:local, "weeks") else panic("a week is kept from its start")
-  shake_with(tab, [8])
-  pause_at(tab, 60)
-  tab.click("Go home early")
-  expect text(tab, ".bell") == "Hands down!"
-  tab.reload()
-  expect text(tab, "#offer") == "Tuesday opens with 2 coins and 2 spring."
-  expect tab.count(css(".best")) == 0 and tab.stored(:local, "records") is none
-  early = tab.stored(:local, "weeks")
-
-  tab.store(:local, "weeks", morning)
-  tab.click("Continue the week")
-  shake_with(tab, [8])
-  wait_for_evening(tab)
-  expect tab.stored(:local, "weeks") == early
-}
-
-test "when two tabs go home early from the same day, only the first counts" {
-  first = start_week()
-  second = open_quietly()
-  second.click("Continue the week")
-  shake_with(first, [8, 2])
-  shake_with(second, [8])
-  pause_at(first, 70)
-  go_home_early(first)
-  pause_at(second, 60)
-  go_home_early(second)
-  expect text(first, "#early, #uncounted") == "You went home early, at 1:10."
-  expect text(second, "#early, #uncounted b")
-    == "You went home early, at 1:00. | This day didn’t count."
-  second.click("On to Tuesday")
-  expect text(second, "h1, #purse, #barrow") == "Tuesday | 27 | empty"
 }

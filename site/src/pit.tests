@@ -67,13 +67,6 @@ test "on a loud day every glove has the emblem that goes with its color" {
   expect seen.size == 4
 }
 
-test "the clock counts down to the bell" {
-  tab = start("Wednesday")
-  expect text(tab, "#clock, #purse, #goal, #barrow") == "1:40 | 20 | 60 to go | empty"
-  wait(41s)
-  expect text(tab, "#clock") == "0:59"
-}
-
 test "a trader's patience runs down, warns when it's low, and ends as their hands drop" {
   tab = start("Monday")
   shake_with(tab, [8])
