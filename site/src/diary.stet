@@ -23,16 +23,18 @@ pub fn Diary.start_week(edit self, seed: Int) {
 // Why a day won't count.
 pub type Obstacle = counted | replaced | erased
 
-// What's in the way of the day that opened with the week as `morning`, if anything is.
+// What's in the way of the day that opened with the week as `morning`, if anything is. The pause
+// and the bell both go by this.
 pub fn Diary.obstacle(self, morning: Week) -> Obstacle? {
+  claim (result is none) == (@latest == morning and morning.today() is not none)
+
   if @unfinished() == morning { return none }
   saved = @latest else return :erased
   is_further_on = saved.number == morning.number and saved.ledger.size > morning.ledger.size
   if is_further_on { :counted } else { :replaced }
 }
 
-// Counts the day that opened with the week as `morning`. Returns false if that day has been counted
-// since, or the week has been replaced.
+// Counts the day that opened with the week as `morning`. Returns false if there's an obstacle.
 pub fn Diary.count_day(edit self, morning: Week, bell: Stock, deals: Size) -> Bool {
   claim result == (old @latest == morning and morning.today() is not none)
   claim if not result { identical(self, old self) }
@@ -54,7 +56,7 @@ pub fn Diary.count_day(edit self, morning: Week, bell: Stock, deals: Size) -> Bo
     @best == old @best
   }
 
-  if @unfinished() != morning { return false }
+  if @obstacle(morning) is not none { return false }
   var week = morning
   week.close_day(bell, deals)
   if week.today() is none {
