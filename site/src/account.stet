@@ -4,8 +4,9 @@ import extra/data_table
 import ./day { Day }
 import ./game
 import ./market { fresh_start }
+import ./reckoning { Score }
 import ./stars { StarRow }
-import ./week { Entry, Week, star_targets }
+import ./week { Entry, Week }
 import ./words
 
 data Line { day: Text, entry: Entry }
@@ -28,8 +29,8 @@ pub view Account(finished: Week) {
         </div>
       </dl>
       <div class="rating">
-        <StarRow earned={finished.stars()}/>
-        <p id="advice">{advice(finished)}</p>
+        <StarRow earned={finished.score().stars}/>
+        <p id="advice">{advice(finished.score())}</p>
       </div>
       <button class="primary" on.click={game.show_front_page()}>"Front page"</button>
     </section>
@@ -58,12 +59,11 @@ view Ledger(ledger: [Entry]) {
   </data_table.Table>
 }
 
-fn advice(finished: Week) -> Text {
-  earned = finished.stars()
-  if earned == 1 and finished.ends_with_turnips() {
-    return "It takes an empty barrow at Friday’s bell to earn more than one star."
+fn advice(score: Score) -> Text {
+  match score.next_star {
+    :needs_profit(target) =>
+      "A week’s profit of {target} earns {if score.stars == 0 { "a" } else { "the next" }} star."
+    :needs_empty_barrow => "It takes an empty barrow at Friday’s bell to earn more than one star."
+    :all_earned => "They’ll speak of this week in the pit for years."
   }
-
-  target = star_targets.get(earned) else return "They’ll speak of this week in the pit for years."
-  "A week’s profit of {target} earns {if earned == 0 { "a" } else { "the next" }} star."
 }

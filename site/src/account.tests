@@ -79,8 +79,9 @@ test "a debt that's left on Friday comes out of the week's profit" {
 
 test "the advice says when Friday's turnips have cost stars" {
   rich = List.filled(4, Goods { coins: 999 })
-  expect advice(week_after(rich + [Goods { coins: 999, spring: 1 }])).contains("empty barrow")
-  expect advice(week_after(rich + [Goods { coins: 999 }])).contains("for years")
+  expect advice(week_after(rich + [Goods { coins: 999, spring: 1 }]).score())
+    .contains("empty barrow")
+  expect advice(week_after(rich + [Goods { coins: 999 }]).score()).contains("for years")
 }
 
 fn friday_after(thursday: Goods) -> BrowserTab {

@@ -37,7 +37,7 @@ claim never uses game.continue_week except [offer.WeekOffer, offer.ask_to_start,
 
 // A single day never changes a week, and a week's day never changes a single day's best.
 claim before memory.count_day(_, _, _) { game.morning is not none }
-claim before memory.remember(_, _, _) { game.morning is none }
+claim before memory.remember(_, _) { game.morning is none }
 
 // An unfinished week is never replaced without asking.
 claim before memory.start_week(_) {

@@ -1,17 +1,14 @@
 // The figures along the top of the trading screen.
-import ./day { Day }
 import ./floor { Turnip }
 import ./game
-import ./goods { Goods, Season }
+import ./goods { Season }
 import ./keys
-import ./reckoning
+import ./reckoning { Score }
 import ./stars { StarRow }
 import ./words
 
 pub view Bar(children: view()) {
-  live opening = game.current.pit.opening
   live broker = game.current.pit.broker
-  live is_held = reckoning.is_held_to_one_star(game.current.today, @opening, @broker)
   live seconds = game.current.seconds_left()
 
   <header class="bar">
@@ -22,10 +19,10 @@ pub view Bar(children: view()) {
       </div>
       <div><dt>"Purse"</dt><dd id="purse">"{@broker.coins}"</dd></div>
       <div>
-        <dt id="goal" class.held={@is_held}>
-          <span>{goal(game.current.today, @opening, @broker)}</span>
+        <dt id="goal" class.held={game.score.next_star == :needs_empty_barrow}>
+          <span>{goal(game.score)}</span>
         </dt>
-        <dd><StarRow earned={reckoning.stars(game.current.today, @opening, @broker)}/></dd>
+        <dd><StarRow earned={game.score.stars}/></dd>
       </div>
       <div class.laden={not @broker.has_no_turnips()}>
         <dt>"Barrow"</dt>
@@ -54,9 +51,10 @@ view Heap(season: Season, count: Int) {
   </span>
 }
 
-fn goal(today: Day, opening: Goods, broker: Goods) -> Text {
-  if reckoning.is_held_to_one_star(today, opening, broker) { return "Empty the barrow" }
-  profit = reckoning.profit(opening, broker)
-  target = reckoning.targets(today).first_where(it => it > profit) else return "Stars"
-  "{target - profit} to go"
+fn goal(score: Score) -> Text {
+  match score.next_star {
+    :needs_profit(target) => "{target - score.profit} to go"
+    :needs_empty_barrow => "Empty the barrow"
+    :all_earned => "Stars"
+  }
 }

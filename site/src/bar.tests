@@ -1,4 +1,6 @@
 import test_tabs { BoundingBox, css, wait }
+import ./day { Day }
+import ./goods { Goods }
 import ./helpers { is_inside, shake_with, start, text, trade_a_pair, wait_until }
 import ./market { fresh_start }
 
@@ -11,8 +13,8 @@ test "Monday's bar counts down to the next star, unless turnips stand in its way
     (Goods { coins: 150 }, 3, "Stars"),
   )
 
-  expect reckoning.stars(:monday, fresh_start, broker) == earned
-  expect goal(:monday, fresh_start, broker) == wording
+  expect reckoning.score(:monday, fresh_start, broker).stars == earned
+  expect goal(reckoning.score(:monday, fresh_start, broker)) == wording
 }
 
 test "whatever the bar asks for is just what stands between the broker and the next star" (
@@ -26,10 +28,10 @@ test "whatever the bar asks for is just what stands between the broker and the n
   for season in turnips { broker = broker.plus(Goods.of(season, 1)) }
   stars_with_more = List.filled_by(
     1000,
-    extra => reckoning.stars(today, opening, broker.plus(Goods { coins: extra })),
+    extra => reckoning.score(today, opening, broker.plus(Goods { coins: extra })).stars,
   )
   (earned, most) = (stars_with_more[0], stars_with_more[999])
-  wording = goal(today, opening, broker)
+  wording = goal(reckoning.score(today, opening, broker))
   if wording.strip_suffix(" to go")?.to_int() is some(count) {
     expect stars_with_more[count - 1] == earned and stars_with_more[count] == earned + 1
   } else {

@@ -51,7 +51,7 @@ pub fn Diary.count_day(edit self, morning: Week, bell: Stock, deals: Size) -> Bo
   claim if result and @latest is some(week) and week.today() is none {
     @best is some(best)
       and best.profit == max(week.profit(), (old @best)?.profit else week.profit())
-      and best.stars == max(week.stars(), (old @best)?.stars else 0)
+      and best.stars == max(week.score().stars, (old @best)?.stars else 0)
   } else {
     @best == old @best
   }
@@ -59,10 +59,7 @@ pub fn Diary.count_day(edit self, morning: Week, bell: Stock, deals: Size) -> Bo
   if @obstacle(morning) is not none { return false }
   var week = morning
   week.close_day(bell, deals)
-  if week.today() is none {
-    @best = Best { profit: week.profit(), stars: week.stars() }.or_better(@best)
-  }
-
+  if week.today() is none { @best = week.score().best_with(@best) }
   @latest = week
   true
 }

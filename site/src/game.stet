@@ -23,6 +23,9 @@ pub var evening: Week? = none
 // What came of the last try at closing a loop, until the loop is next changed.
 pub var notice = ""
 
+// What the day would come to if the bell rang now, and what it came to once it has.
+pub live score = reckoning.score(@current.today, @current.pit.opening, @current.pit.broker)
+
 pub live links = @current.links
 pub live refusal = @current.pit.refusal(@links)
 pub live proceeds = deal.proceeds(@links)
@@ -154,15 +157,10 @@ fn sound_tick() {
 fn ring_bell() {
   claim Session.drop_rope called
 
-  (today, opening, broker) = (@current.today, @current.pit.opening, @current.pit.broker)
   if @morning is some(morning) {
-    @evening = memory.count_day(morning, broker, @current.deals.size)
+    @evening = memory.count_day(morning, @current.pit.broker, @current.deals.size)
   } else {
-    memory.remember(
-      today,
-      reckoning.profit(opening, broker),
-      reckoning.stars(today, opening, broker),
-    )
+    memory.remember(@current.today, @score)
   }
 
   drop_rope()

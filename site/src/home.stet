@@ -1,10 +1,9 @@
 // The end of the day: what was delivered to the house, and what the day came to.
 import ./cottage { Cottage }
-import ./day { Day }
 import ./game
 import ./goods { Goods }
 import ./overnight { Overnight, WayOn }
-import ./reckoning
+import ./reckoning { Score }
 import ./stars { StarRow }
 import ./words
 
@@ -25,8 +24,8 @@ pub view Home() {
       }
       <Sums opening={@opening} broker={@broker} deal_count={game.current.deals.size}/>
       <div class="rating">
-        <StarRow earned={reckoning.stars(@today, @opening, @broker)}/>
-        <p id="advice">{advice(@today, @opening, @broker)}</p>
+        <StarRow earned={game.score.stars}/>
+        <p id="advice">{advice(game.score)}</p>
       </div>
       if game.morning is some(morning) {
         <Overnight morning={morning}/>
@@ -59,7 +58,7 @@ view Sums(opening: Goods, broker: Goods, deal_count: Int) {
       </div>
     }
     <div class="total">
-      <dt>"Profit"</dt><dd>{words.signed(reckoning.profit(opening, broker))}</dd>
+      <dt>"Profit"</dt><dd>{words.signed(game.score.profit)}</dd>
     </div>
   </dl>
 }
@@ -78,13 +77,11 @@ table story(turnips: Int) -> Str {
   else    => "Your house is believed to be behind them. The mapmakers have been told."
 }
 
-fn advice(today: Day, opening: Goods, broker: Goods) -> Text {
-  if reckoning.is_held_to_one_star(today, opening, broker) {
-    return "It takes an empty barrow to earn more than one star."
+fn advice(score: Score) -> Text {
+  match score.next_star {
+    :needs_profit(target) =>
+      "A profit of {target} earns {if score.stars == 0 { "a" } else { "the next" }} star."
+    :needs_empty_barrow => "It takes an empty barrow to earn more than one star."
+    :all_earned => "They’ll speak of this day in the pit for years."
   }
-
-  earned = reckoning.stars(today, opening, broker)
-  target = reckoning.targets(today).get(earned)
-    else return "They’ll speak of this day in the pit for years."
-  "A profit of {target} earns {if earned == 0 { "a" } else { "the next" }} star."
 }

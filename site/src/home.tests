@@ -45,9 +45,11 @@ test "a loop that's still open at the bell comes to nothing" {
 }
 
 test "the advice says what stands between the broker and the next star" {
-  expect advice(:monday, fresh_start, Goods { coins: 60 }) == "A profit of 80 earns the next star."
-  expect advice(:monday, fresh_start, Goods { coins: 200, spring: 1 }).contains("empty barrow")
-  expect advice(:monday, fresh_start, Goods { coins: 200 }).contains("for years")
+  expect advice(reckoning.score(:monday, fresh_start, Goods { coins: 60 }))
+    == "A profit of 80 earns the next star."
+  expect advice(reckoning.score(:monday, fresh_start, Goods { coins: 200, spring: 1 }))
+    .contains("empty barrow")
+  expect advice(reckoning.score(:monday, fresh_start, Goods { coins: 200 })).contains("for years")
 }
 
 test "the barrow and the pile keep the seasons apart" {

@@ -4,7 +4,7 @@ import storage
 import ./day { Day }
 import ./diary { Diary, Obstacle }
 import ./goods { Stock }
-import ./reckoning { Best, Stars }
+import ./reckoning { Best, Score }
 import ./week { Week }
 
 // The bests are kept by the name of their day.
@@ -14,9 +14,9 @@ live records = storage.slot("records", Records {})
 
 pub fn best(today: Day) -> Best? { @records.value.bests.get(today.name) }
 
-pub fn remember(today: Day, profit: Int, stars: Stars) {
+pub fn remember(today: Day, score: Score) {
   @records.change(it => {
-    it.bests[today.name] = Best { profit, stars }.or_better(it.bests.get(today.name))
+    it.bests[today.name] = score.best_with(it.bests.get(today.name))
   })
 }
 

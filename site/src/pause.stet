@@ -4,7 +4,6 @@ import ./game
 import ./handbook { Handbook }
 import ./keys
 import ./memory
-import ./reckoning
 import ./words
 
 // A key never leaves a dialog, so the page's own handler wouldn't hear P.
@@ -27,7 +26,6 @@ pub view Pause() {
 // gives the profit.
 view WayHome() {
   live can_go = not game.current.is_in_lesson()
-  live profit = reckoning.profit(game.current.pit.opening, game.current.pit.broker)
   live obstacle = if game.morning is some(morning) { memory.obstacle(morning) } else { none }
 
   if not @can_go and @obstacle is none { return }
@@ -47,7 +45,7 @@ view WayHome() {
       }
       if @can_go {
         if @obstacle is none { " with a profit of " } else { " Its profit is " }
-        <strong>{words.signed(@profit)}</strong>
+        <strong>{words.signed(game.score.profit)}</strong>
         " after carting."
       }
     </p>

@@ -1,4 +1,4 @@
-// What the day comes to once the bell has rung.
+// What a day comes to: its carting, its profit and its stars.
 import json { Json }
 import ./day { Day }
 import ./goods { Goods, Season }
@@ -8,11 +8,32 @@ const cartage = 1
 
 pub type Stars = Int where 0 <= it <= 3
 
+// What stands between the broker and one more star.
+pub type NextStar = needs_profit(Int) | needs_empty_barrow | all_earned
+
+// What a day or a week has come to.
+pub data Score { profit: Int, stars: Stars, next_star: NextStar }
+
+// `targets` has the profit that each of the three stars takes, from the first.
+pub fn Score.new(profit: Int, targets: [Int], has_turnips: Bool) -> Score {
+  require targets.size == 3
+
+  stars = targets.count(target => profit >= target)
+
+  // However rich the broker, a single turnip at the house limits them to one star.
+  if has_turnips and stars >= 1 {
+    return Score { profit, stars: 1, next_star: :needs_empty_barrow }
+  }
+
+  target = targets.get(stars) else return Score { profit, stars, next_star: :all_earned }
+  Score { profit, stars, next_star: :needs_profit(target) }
+}
+
 // The most profit and the most stars may have come from different tries.
 pub data Best is Json { profit: Int, stars: Stars }
 
-pub fn Best.or_better(self, earlier: Best?) -> Best {
-  other = earlier else return self
+pub fn Score.best_with(self, earlier: Best?) -> Best {
+  other = earlier else return Best { profit: @profit, stars: @stars }
   Best { profit: max(@profit, other.profit), stars: max(@stars, other.stars) }
 }
 
@@ -24,21 +45,13 @@ pub fn profit(opening: Goods, broker: Goods) -> Int {
   broker.coins - opening.coins - carting(broker)
 }
 
-// The profit that each of the three stars takes.
-pub fn targets(today: Day) -> List<Int> { [today.goal / 2, today.goal, today.goal * 3 / 2] }
+pub fn score(today: Day, opening: Goods, broker: Goods) -> Score {
+  claim result.profit == profit(opening, broker)
+  claim if broker.all_turnips() > 0 { result.stars <= 1 }
+  claim if broker.coins <= opening.coins and broker.all_turnips() >= 0 { result.stars == 0 }
 
-// However rich the day, a single turnip at the house limits it to one star.
-pub fn stars(today: Day, opening: Goods, broker: Goods) -> Stars {
-  claim if broker.all_turnips() > 0 { result <= 1 }
-  claim if broker.coins <= opening.coins and broker.all_turnips() >= 0 { result == 0 }
-
-  reached = targets(today).count(target => profit(opening, broker) >= target)
-  if broker.has_no_turnips() { reached } else { min(reached, 1) }
-}
-
-// No number of coins would earn another star until the barrow is empty.
-pub fn is_held_to_one_star(today: Day, opening: Goods, broker: Goods) -> Bool {
-  stars(today, opening, broker) == 1 and not broker.has_no_turnips()
+  targets = [today.goal / 2, today.goal, today.goal * 3 / 2]
+  Score(profit(opening, broker), targets, not broker.has_no_turnips())
 }
 
 // The turnips on the cart, one by one.

@@ -9,20 +9,20 @@ test "profit is what the purse gained, less the carter's charge" {
 
 test "profit and stars are measured from the morning's purse, and old turnips are carted again" {
   expect profit(Goods { coins: 2, spring: 2 }, Goods { coins: 14, spring: 2 }) == 10
-  expect stars(:monday, Goods { coins: 500 }, Goods { coins: 539 }) == 0
-  expect stars(:monday, Goods { spring: 9 }, Goods { coins: 80 }) == 2
+  expect score(:monday, Goods { coins: 500 }, Goods { coins: 539 }).stars == 0
+  expect score(:monday, Goods { spring: 9 }, Goods { coins: 80 }).stars == 2
 }
 
 test "each star takes its target exactly" {
-  earned = [39, 40, 79, 80, 119, 120].map(gain => Int(stars(:monday, fresh_start, Goods {
-    coins: 20 + gain,
-  })))
+  earned = [39, 40, 79, 80, 119, 120].map(
+    gain => Int(score(:monday, fresh_start, Goods { coins: 20 + gain }).stars)
+  )
 
   expect earned == [0, 1, 1, 2, 2, 3]
 }
 
 test "one leftover turnip costs all but one star" {
-  expect stars(:monday, fresh_start, Goods { coins: 500, autumn: 1 }) == 1
+  expect score(:monday, fresh_start, Goods { coins: 500, autumn: 1 }).stars == 1
 }
 
 // Tries every loop of up to four traders whose wishes cancel out.
@@ -60,9 +60,9 @@ fn play(today: Day, seed: Int, seconds_a_look: Int) -> Goods {
 test "a player who finds a loop every four seconds earns three stars, on every day" {
   set_time_limit(120s)
   today = each(Day.monday, Day.tuesday, Day.wednesday, Day.thursday, Day.friday)
-  expect stars(today, fresh_start, play(today, each(0..3), 4)) == 3
+  expect score(today, fresh_start, play(today, each(0..3), 4)).stars == 3
 }
 
 test "a player who looks up every thirty seconds doesn't" {
-  expect stars(:friday, fresh_start, play(:friday, each(0..3), 30)) < 2
+  expect score(:friday, fresh_start, play(:friday, each(0..3), 30)).stars < 2
 }

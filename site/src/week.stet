@@ -7,7 +7,7 @@ import ./market { fresh_start }
 import ./newsboy
 import ./night { Night }
 import ./opinion { News }
-import ./reckoning { Stars }
+import ./reckoning { Score, Stars }
 import ./session { Session }
 
 // The profit that each of the week's three stars takes.
@@ -78,7 +78,7 @@ pub fn Week.close_day(edit self, bell: Stock, deals: Size) {
     and entry.deals == deals
     and entry.delivered == bell.spring + bell.autumn + bell.winter
     and entry.profit == bell.coins - (old @stock).coins - entry.delivered
-    and entry.stars == reckoning.stars(today, old @stock, bell)
+    and entry.stars == reckoning.score(today, old @stock, bell).stars
 
   // The week goes on from the very night that the evening tells of.
   claim @stock == Night.after(bell, old @debt).morning
@@ -89,11 +89,12 @@ pub fn Week.close_day(edit self, bell: Stock, deals: Size) {
 
   today = @today() else panic("the week is unfinished")
   night = Night.after(bell, @debt)
+  score = reckoning.score(today, @stock, bell)
   @ledger.push(Entry {
     deals,
     delivered: bell.all_turnips(),
-    profit: reckoning.profit(@stock, bell),
-    stars: reckoning.stars(today, @stock, bell),
+    profit: score.profit,
+    stars: score.stars,
   })
 
   @stock = night.morning
@@ -107,17 +108,15 @@ pub fn Week.profit(self) -> Int {
 }
 
 // This goes by the delivery and not by the stock, since supper may have eaten the last turnip.
-pub fn Week.ends_with_turnips(self) -> Bool {
-  @ledger.last() is some(entry) and entry.delivered > 0
-}
+fn Week.ends_with_turnips(self) -> Bool { @ledger.last() is some(entry) and entry.delivered > 0 }
 
-pub fn Week.stars(self) -> Stars {
+pub fn Week.score(self) -> Score {
   spec gain = @stock.coins - @debt - 20
   spec earned = if gain >= 930 { 3 } else if gain >= 620 { 2 } else if gain >= 310 { 1 } else { 0 }
+  claim result.profit == gain
   claim if @today() is none {
-    result == if @ledger[4].delivered > 0 { min(earned, 1) } else { earned }
+    result.stars == if @ledger[4].delivered > 0 { min(earned, 1) } else { earned }
   }
 
-  reached = star_targets.count(target => @profit() >= target)
-  if @ends_with_turnips() { min(reached, 1) } else { reached }
+  Score(@profit(), star_targets, @ends_with_turnips())
 }

@@ -38,7 +38,7 @@ fn stars_for(profit: Int, turnips_on_friday: Int) -> Int {
   friday = Goods { coins: 20 + profit + turnips_on_friday, winter: turnips_on_friday }
   week = week_after([idle, Goods { coins: 20, autumn: 2 }, idle, idle, friday])
   expect week.profit() == profit
-  week.stars()
+  week.score().stars
 }
 
 test "each of the week's stars takes its target exactly, whatever was delivered on Tuesday" {
