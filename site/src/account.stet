@@ -4,7 +4,7 @@ import extra/data_table
 import ./day { Day }
 import ./game
 import ./market { fresh_start }
-import ./reckoning { Score }
+import ./sheet { Sheet, SumLine, Sums }
 import ./stars { StarRow }
 import ./week { Entry, Week }
 import ./words
@@ -14,26 +14,17 @@ Line is fields.Fields
 
 pub view Account(finished: Week) {
   <div class="desk">
-    <section class="sheet">
-      <p class="kicker">"Friday night"</p>
-      <h1 tabindex="-1" autofocus>"The week’s account"</h1>
+    <Sheet class="account" kicker="Friday night" heading="The week’s account">
       <Ledger ledger={finished.ledger}/>
-      <dl>
-        <div><dt>"Final purse"</dt><dd>"{finished.stock.coins}"</dd></div>
+      <Sums score={finished.score()} period={:week}>
+        <SumLine label="Final purse" amount="{finished.stock.coins}"/>
         if finished.debt > 0 {
-          <div><dt>"Owed to the carter"</dt><dd>{words.signed(-finished.debt)}</dd></div>
+          <SumLine label="Owed to the carter" amount={words.signed(-finished.debt)}/>
         }
-        <div><dt>"What you came with"</dt><dd>{words.signed(-fresh_start.coins)}</dd></div>
-        <div class="total">
-          <dt>"The week’s profit"</dt><dd>{words.signed(finished.profit())}</dd>
-        </div>
-      </dl>
-      <div class="rating">
-        <StarRow earned={finished.score().stars}/>
-        <p id="advice">{advice(finished.score())}</p>
-      </div>
+        <SumLine label="What you came with" amount={words.signed(-fresh_start.coins)}/>
+      </Sums>
       <button class="primary" on.click={game.show_front_page()}>"Front page"</button>
-    </section>
+    </Sheet>
   </div>
 }
 
@@ -57,13 +48,4 @@ view Ledger(ledger: [Entry]) {
       }
     }
   </data_table.Table>
-}
-
-fn advice(score: Score) -> Text {
-  match score.next_star {
-    :needs_profit(target) =>
-      "A week’s profit of {target} earns {if score.stars == 0 { "a" } else { "the next" }} star."
-    :needs_empty_barrow => "It takes an empty barrow at Friday’s bell to earn more than one star."
-    :all_earned => "They’ll speak of this week in the pit for years."
-  }
 }

@@ -77,13 +77,6 @@ test "a debt that's left on Friday comes out of the week's profit" {
   expect text(tab, "dd") == "0 | −11 | −20 | −31"
 }
 
-test "the advice says when Friday's turnips have cost stars" {
-  rich = List.filled(4, Goods { coins: 999 })
-  expect advice(week_after(rich + [Goods { coins: 999, spring: 1 }]).score())
-    .contains("empty barrow")
-  expect advice(week_after(rich + [Goods { coins: 999 }]).score()).contains("for years")
-}
-
 fn friday_after(thursday: Goods) -> BrowserTab {
   continue_week(week_after(List.filled(3, Goods { coins: 20 }) + [thursday]))
 }

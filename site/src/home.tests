@@ -3,7 +3,6 @@ import ./helpers {
   buy_a_lot, colored, continue_week, go_home_early, pick, shake_with, start, text,
   trade_through_monday, wait_for_evening, wait_for_seller, wait_until, week_after,
 }
-import ./market { fresh_start }
 
 with test_tabs
 
@@ -42,14 +41,6 @@ test "a loop that's still open at the bell comes to nothing" {
   tab.press("enter")
   expect text(tab, ".sheet dd") == "20 | −20 | 0"
   expect tab.texts(css("button")) == ["Try Friday again", "Choose a day"]
-}
-
-test "the advice says what stands between the broker and the next star" {
-  expect advice(reckoning.score(:monday, fresh_start, Goods { coins: 60 }))
-    == "A profit of 80 earns the next star."
-  expect advice(reckoning.score(:monday, fresh_start, Goods { coins: 200, spring: 1 }))
-    .contains("empty barrow")
-  expect advice(reckoning.score(:monday, fresh_start, Goods { coins: 200 })).contains("for years")
 }
 
 test "the barrow and the pile keep the seasons apart" {
