@@ -17,7 +17,7 @@ pub view Handshake() {
     style.--clearing-width={screen.shape.clearing_width / screen.shape.width}
     style.--clearing-height={screen.shape.clearing_height / screen.shape.height}
     on.pointerdown={gesture.press_handshake()}
-    on.click={if not gesture.began_in_pit(event) { game.shake() }}
+    on.click={gesture.click_handshake(event)}
   >
     <strong>{@face.0}</strong>
     <span>{@face.1}</span>

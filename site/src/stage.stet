@@ -67,6 +67,13 @@ pub fn Stage.seat_near(self, point: Point) -> Seat? {
   none
 }
 
+// This takes in the corners of a trader's reach, where a press may have come down.
+const beside_radius = 160.0
+
+pub fn Stage.is_beside(self, seat: Seat, point: Point) -> Bool {
+  @seat(seat).distance(point) < beside_radius
+}
+
 // The outline of a step, as a share of the way out to the traders.
 pub fn Stage.outline(self, share: F64) -> Text {
   List.filled_by(seat_count, seat => @seat(seat).scaled(share).svg()).join(" ")
