@@ -1,8 +1,8 @@
 // The figures along the top of the trading screen.
+import ./controls { Controls }
 import ./floor { Turnip }
 import ./game
 import ./goods { Season }
-import ./keys
 import ./reckoning { Score }
 import ./stars { StarRow }
 import ./words
@@ -37,9 +37,7 @@ pub view Bar(children: view()) {
     if game.morning?.debt is some(debt) and debt > 0 {
       <p id="debt">"You owe " <b>{debt.with_noun("coin", "coins")}</b></p>
     }
-    <div class="buttons" on.keydown={keys.keep_enter(event)} on.mousedown={keys.pass_focus(event)}>
-      children()
-    </div>
+    <Controls class="buttons">children()</Controls>
   </header>
 }
 

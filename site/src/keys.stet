@@ -55,16 +55,3 @@ fn carry_out(chosen: Action) {
     :pause => game.pause()
   }
 }
-
-// For an element with buttons in it. Enter presses the one that has the focus, and so mustn't close
-// the loop as well.
-pub fn keep_enter(event: KeyEvent) {
-  if event.key == "Enter" { event.stop_propagation() }
-}
-
-// For the same element. A press of the mouse gives the focus to the pit and not to the button, so
-// that Enter still shakes.
-pub fn pass_focus(event: PointerEvent) {
-  event.prevent_default()
-  Window.focus("pit")
-}

@@ -9,7 +9,7 @@
   color: var(--ink);
 }
 
-header { display: flex; align-items: baseline; justify-content: space-between; font-size: 0.85rem; }
+.top { display: flex; align-items: baseline; justify-content: space-between; font-size: 0.85rem; }
 h2 { color: var(--faded); font: 700 0.72rem/1.8 var(--font-sans); letter-spacing: 0.14em; text-transform: uppercase; }
 ul { margin: 0; padding: 0; font-size: 0.9rem; list-style: none; }
 li { display: flex; justify-content: space-between; gap: 0.5em; margin: 0; padding: 0.15rem 0; }
@@ -35,8 +35,8 @@ p { font: 1.1rem/1.35 var(--font-heading); }
 /* An upright phone has room for the verdict and a run of the signals. The sum is on the handshake. */
 @media (orientation: portrait) {
   .ticket { position: relative; }
-  header { position: absolute; inset: 0.4rem 0.7rem auto auto; }
-  header:has(button) ~ p::before { content: ""; float: right; width: 6rem; height: 1lh; }
+  .top { position: absolute; inset: 0.4rem 0.7rem auto auto; }
+  .top:has(button) ~ p::before { content: ""; float: right; width: 6rem; height: 1lh; }
   h2, b, .total, .bounty { display: none; }
   ul { display: flex; flex-wrap: wrap; gap: 0 0.9em; order: 1; }
 }

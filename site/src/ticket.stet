@@ -1,18 +1,18 @@
 // The broker's ticket, which spells out the loop as it's drawn.
 import ./cast
+import ./controls { Controls }
 import ./deal
 import ./game
-import ./keys
 import ./words
 
 pub view Ticket() {
   <section class="ticket" aria-label="Your ticket">
-    <header on.keydown={keys.keep_enter(event)} on.mousedown={keys.pass_focus(event)}>
+    <Controls class="top">
       <h2>"Your ticket"</h2>
       if not game.links.is_empty() {
         <button class="link" on.click={game.drop_rope()}>"Drop the rope"</button>
       }
-    </header>
+    </Controls>
     if not game.links.is_empty() { <Lines/> }
     <p id="verdict" role="status">{verdict()}</p>
   </section>
