@@ -1,4 +1,5 @@
-// One day's trading, from the opening to the bell.
+// One day's trading, from the opening to the bell. The claims are grouped under the names that
+// README.md gives to the rules that they carry.
 import random { Rng }
 import ./crowd { Crowd }
 import ./day { Day, ticks_a_second }
@@ -28,52 +29,69 @@ pub type Session {
   crowd: Crowd,
   rng: Rng,
 }
-  // For as long as a trader is in the loop, it holds them to the signal that they were roped in on.
+  // ---- Only you change the loop ----
+  // It changes only by these four moves, and so not by the clock.
+  claim every method except [rope_in, let_go, drop_rope, close] { identical(@links, old @links) }
+  // For as long as a trader is in it, it holds them to the signal that they were roped in on.
   claim every method {
     every seat, signal in old @links { not @links.has(seat) or @links.get(seat) == signal }
   }
-  // Profit is always measured from the same morning.
-  claim every method { @pit.opening == old @pit.opening }
-  // Only a deal changes the purse or the barrow.
-  claim every method except [close] { @pit.broker == old @pit.broker }
-  // Only the player changes the loop.
-  claim every method except [rope_in, let_go, drop_rope, close] { identical(@links, old @links) }
   // Drawing it does nothing else.
   claim every method except [tick, close, note_early_end] {
     identical(self, Session { ..old self, links: @links })
   }
-  // Nothing else says that the broker went home early.
-  claim every method except [note_early_end] { @ended_early_at == old @ended_early_at }
-  // The clock stops at the bell, and waits for a lesson only at the opening.
+
+  // ---- Only a deal changes your purse or barrow ----
+  // The rules of a deal are on `close`.
+  claim every method except [close] { @pit.broker == old @pit.broker }
+  // Profit is always measured from the same morning.
+  claim every method { @pit.opening == old @pit.opening }
+
+  // ---- The clock ----
+  // The rules below are timed by it. It's always the same day's, and only a tick moves it.
+  claim every method { @today == old @today }
+  claim every method except [tick] { @now == old @now }
+  // It stops at the bell, and waits for a lesson only at the opening.
   claim 0 <= @now <= @today.ticks()
   claim if @is_in_lesson() { @now == 0 }
-  // The newsboy sets out when a bulletin is due, and has time to get round before the bell.
+  // Only one step says that the day ended early. "Going home makes no deal" is in early.stet.
+  claim every method except [note_early_end] { @ended_early_at == old @ended_early_at }
+
+  // ---- The newsboy reaches everyone ----
+  // This takes three steps: he sets out with every bulletin, he finishes every round, and the day
+  // doesn't end before he has.
+  //
+  // 1. Only a tick sends him out. There's no news until the first bulletin is due, and none is ever
+  // overdue.
+  claim every method except [tick] { @round == old @round }
+  claim (@round is none) == (@now < newsboy.first_due(@today))
+  claim if @round is some(round) {
+    round.began_at == newsboy.last_due(@today) or @now < round.began_at + newsboy.first_due(@today)
+  }
+  // 2. He set out when a bulletin was due, with time to get round before the bell. Nothing ends his
+  // round early, and nobody on it is passed over.
   claim if @round is some(round) {
     round.began_at <= @now
       and newsboy.is_due(@today, round.began_at)
       and every seat: Seat { round.began_at < round.reaches(seat) < @today.ticks() }
   }
-  // No bulletin is skipped: only a tick moves the clock, and none is ever overdue.
-  claim every method except [tick] { @now == old @now and @round == old @round }
-  claim if @round is some(round) {
-    round.began_at == newsboy.last_due(@today) or @now < round.began_at + newsboy.first_due(@today)
-  }
-  // However the day ends, its last bulletin has broken, and he has taken it to everyone.
+  claim every method { carries_the_news(old self, self) }
+  // 3. However the day ends, its last bulletin has broken, and he has taken it to everyone.
   claim if @is_over() {
     @round is some(round)
       and round.began_at == newsboy.last_due(@today)
       and every seat: Seat { round.reaches(seat) <= @now }
   }
-  // A tip always comes true, at the usual time of the first bulletin, and there's no news till
-  // then.
+
+  // ---- The tip comes true, and is yours alone ----
+  // It never changes, and it's the first bulletin's story. The other half is `tip_is_secret`.
   claim every method { @foretold == old @foretold }
-  claim (@round is none) == (@now < newsboy.first_due(@today))
   claim if @foretold is some(news) and @now == newsboy.first_due(@today) {
     @round is some(round) and round.news == news and round.began_at == @now
   }
-  // Nothing ends his round early, and nobody on it is passed over.
-  claim every method { carries_the_news(old self, self) }
-  // Hands that come down stay down for a full second of the clock.
+
+  // ---- Hands stay up for their time, and then rest ----
+  // A rest lasts a full second of the clock. That hands stay up is claimed on `tick`.
   claim every method {
     every seat: Seat { gets_a_rest(old self, self, seat) }
   }
@@ -148,18 +166,25 @@ pub fn Session.recent_deal(self) -> Loop? {
 }
 
 pub fn Session.tick(edit self) {
+  // ---- The clock ----
   spec is_waiting = (old self).is_over() or (old self).is_in_lesson()
   claim if is_waiting { identical(self, old self) } else { @now == old @now + 1 }
-  claim @today == old @today and @deals == old @deals
+
+  // ---- Only a deal changes your purse or barrow ----
+  // Time makes no deal, and moves no trader's goods either.
+  claim @deals == old @deals
+  claim has_same_goods(old @pit, @pit)
+
+  // ---- The newsboy reaches everyone ----
+  // He sets out on the very tick that a bulletin is due, and on no other.
   claim if not is_waiting and newsboy.is_due(@today, @now) {
     @round?.began_at == @now
   } else {
     @round == old @round
   }
 
-  // Time moves no goods, and changes no mind but that of the trader whom the newsboy has just
-  // reached.
-  claim has_same_goods(old @pit, @pit)
+  // ---- Traders revise their prices only from what they've witnessed ----
+  // Time changes no mind but that of the trader whom the newsboy has just reached.
   claim every seat: Seat {
     (was, trader) = ((old @pit).traders[seat], @pit.traders[seat])
     trader.keenness == was.keenness
@@ -175,6 +200,7 @@ pub fn Session.tick(edit self) {
     was is none or signal is none or signal == was or @round?.reaches(seat) == @now
   }
 
+  // ---- Hands stay up for their time, and then rest ----
   // They stay up for as long as the patience bar said, unless the bell rings or a swapper backs
   // out. Then they come down, and don't go straight to another wish.
   claim is_waiting or every seat: Seat {
@@ -259,9 +285,10 @@ pub fn Session.needs_handshake(self) -> Bool {
 // Closes the loop that has been drawn. Returns why it couldn't be closed, or none if it was.
 pub fn Session.close(edit self) -> Refusal? {
   spec links = old @links
+
+  // ---- A deal completes for everyone in it, or for nobody ----
   claim (result is none) == (not (old self).is_over() and market.can_close(old @pit, links))
   claim if result is not none { identical(self, Session { ..old self, links: @links }) }
-  claim @today == old @today and @now == old @now and @round == old @round
 
   // The reason is the market's own, which is true, unless the bell has rung.
   claim if (old self).is_over() { result == :too_late } else { result == (old @pit).refusal(links) }
@@ -283,12 +310,19 @@ pub fn Session.close(edit self) -> Refusal? {
       and @deals == old @deals + [Deal { links, closed_at: @now }]
   }
 
-  // The page only has a session, so the market's promises are repeated for what it calls.
+  // ---- No trader pays more or receives less than they signaled ----
+  // The page only has a session, so this rule and the next repeat the market's for what it calls.
+  claim every seat: Seat {
+    result is not none or has_settled((old @pit).traders[seat], @pit.traders[seat], links.get(seat))
+  }
+
+  claim every seat: Seat { is_fair((old @pit).traders[seat], @pit.traders[seat]) }
+
+  // ---- Traders revise their prices only from what they've witnessed ----
   claim every seat: Seat {
     (was, trader) = ((old @pit).traders[seat], @pit.traders[seat])
     result is not none
-      or (has_settled(was, trader, links.get(seat))
-        and trader.keenness == was.keenness
+      or (trader.keenness == was.keenness
         and trader.opinion
           == if deal.is_witness(links, seat) {
             was.opinion.after_deal(links.values())
@@ -296,8 +330,6 @@ pub fn Session.close(edit self) -> Refusal? {
             was.opinion
           })
   }
-
-  claim every seat: Seat { is_fair((old @pit).traders[seat], @pit.traders[seat]) }
 
   if @is_over() { return :too_late }
   @pit.close(@links) catch reason {
