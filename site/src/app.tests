@@ -1,6 +1,6 @@
 import test_tabs { BrowserTab, css, open_tab, wait }
 import ./helpers {
-  common_screens, continue_week, expect_apart, go_home_early, laden_thursday, start, text,
+  common_screens, continue_week, expect_apart, go_home_early, laden_thursday, pick, start, text,
   wait_for_evening,
 }
 
@@ -11,6 +11,21 @@ test "the poster's fingers add up to the numbers on their gloves" {
   numbers = tab.texts(css(".poster .hand")).map(text => text.to_int() else panic("not a number"))
   expect numbers == [3, 4, 7, 5, 3, 7, 2, 4, 1, 6, 4, 3]
   expect tab.count(css(".finger.up")) + 5 * tab.count(css(".thumb.up")) == numbers.sum()
+}
+
+test "README.md's first deal goes as it's shown" {
+  tab = start("Monday")
+  expect text(tab, "#purse") == "20"
+  pick(tab, [8, 2])
+  expect tab.texts(css(".ticket li")) == [
+    "Ida sells 3 spring at 5 −15",
+    "Cora buys 3 spring at 7 +21",
+    "Bounty for 2 traders +1",
+    "The difference +7",
+  ]
+
+  tab.click("Shake on it")
+  expect text(tab, "#purse, #verdict") == "27 | Deal! You kept 7 coins."
 }
 
 test "random presses break nothing" {
